@@ -1,0 +1,26 @@
+// Delays in fixed point. They're counted in ticks, and a sample is 2^28 ticks long.
+
+must not panic
+
+pub const fraction_bits = 28
+pub const one_sample = 1 << fraction_bits
+
+// With 24 whole bits and 28 of fraction, every delay converts to an F64 exactly.
+pub const max_samples = 1 << 24
+
+// Interpolation needs a sample on the newer side of the tap, so a shorter delay than one sample
+// would read sound that hasn't been written.
+pub type Delay = Int where one_sample <= it <= max_samples * one_sample
+
+pub type Fraction = Int where 0 <= it < one_sample
+
+pub fn whole_samples(delay: Delay) -> Size { delay / one_sample }
+
+pub fn fraction(delay: Delay) -> Fraction { delay % one_sample }
+
+// Rounds to the nearest tick. Returns none for a number that's out of range, or NaN.
+pub fn from_samples(samples: F64) -> Delay? {
+  Delay.of(try (samples * F64(one_sample)).round().to_int())
+}
+
+pub fn to_samples(delay: Delay) -> F64 { F64(delay) / F64(one_sample) }

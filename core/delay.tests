@@ -1,0 +1,11 @@
+expect from_samples(1.0) == one_sample
+expect from_samples(480.25) == 480 * one_sample + one_sample / 4
+expect from_samples(16_777_216.0) == max_samples * one_sample
+
+test "a number that's out of range isn't a delay" {
+  expect from_samples(each(0.999, -3.0, 16_777_216.5, 1e300, 0.0 / 0.0)) is none
+}
+
+test "a delay survives a trip through a float" (delay: Delay) {
+  expect from_samples(to_samples(delay)) == delay
+}

@@ -1,0 +1,41 @@
+import math { tau }
+
+const half = one_sample / 2
+
+fn played(history: [i32], delay: Delay, frames: Size) -> List<i32> {
+  var out = List.filled(frames, i32(0))
+  steady(history, delay, edit out)
+  out
+}
+
+test "a whole-sample delay copies the sound" {
+  expect played([1, 2, 3, 4, 5, 6, 7], 2 * one_sample, 3) == [3, 4, 5]
+}
+
+test "half a sample weighs its neighbors by -1, 9, 9 and -1 sixteenths" {
+  expect played([0, 0, 0, 1600, 0, 0, 0], one_sample + half, 4) == [-100, 900, 900, -100]
+}
+
+test "a ramp is delayed by just the fraction" {
+  expect played([0, 1000, 2000, 3000], one_sample + one_sample / 4, 1) == [1750]
+}
+
+test "a constant level is kept exactly" (level: i32, t: Fraction) {
+  expect played([level; 4], one_sample + t, 1) == [level]
+}
+
+test "a peak past full scale clips, and doesn't wrap" {
+  (low, high) = (i32.min_value(), i32.max_value())
+  expect played([low, high, high, low], one_sample + half, 1) == [high]
+  expect played([high, low, low, high], one_sample + half, 1) == [low]
+}
+
+fn kilohertz_tone(frame: F64) -> F64 { 2e9 * (tau * frame / 48.0).sin() }
+
+test "a 1 kHz tone at 48 kHz is within -80 dB of the true delayed tone" (t: Fraction) {
+  history = List.filled_by(60, frame => i32(kilohertz_tone(F64(frame)).to_int() else never))
+  for k, sample in played(history, 10 * one_sample + t, 48) {
+    ideal = kilohertz_tone(F64(12 + k) - 10.0 - F64(t) / F64(one_sample))
+    expect (F64(sample) - ideal).abs() < 2e9 / 1e4
+  }
+}
