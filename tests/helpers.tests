@@ -1,0 +1,28 @@
+import random
+import towerdelay { DelayLine }
+
+// Plays one block, and returns what each tap played.
+pub fn play(edit line: DelayLine, mix: [i32]) -> List<List<i32>> {
+  var out = List.filled(line.tap_count() * mix.size, i32(0))
+  line.process(mix, edit out)
+  List.filled_by(line.tap_count(), tap => copy out[tap * mix.size..(tap + 1) * mix.size])
+}
+
+pub fn play_in_blocks(edit line: DelayLine, mix: [i32], block_size: Size) -> List<List<i32>> {
+  var channels = List.filled(line.tap_count(), List<i32>())
+  for block in mix.chunks(block_size) {
+    for tap, played in play(edit line, block) { channels[tap].extend(played) }
+  }
+
+  channels
+}
+
+pub fn silence(frames: Size) -> List<i32> { List.filled(frames, i32(0)) }
+
+// Full-scale white noise.
+pub fn noise(frames: Size) -> List<i32> {
+  var rng = random.new(frames)
+  List.filled_by(frames, _ => i32.wrap(rng.next()))
+}
+
+pub fn delayed(mix: [i32], samples: Size) -> List<i32> { copy (silence(samples) + mix)[..mix.size] }
