@@ -8,15 +8,22 @@ pub module
 import ./core/delay { Delay, from_samples, max_samples, one_sample, to_samples }
 import ./core/playback { reach }
 import ./core/ring { Ring }
+import ./core/tap as taps { GlideStep, Limits, Tap }
 
 pub data Settings {
   sample_rate: Int = 48_000,
 
   // This sizes the ring. Sound travels about 340 meters in a second.
   longest_delay: Duration = 2s,
+
+  // The fastest that a tap glides, in samples of delay for each million frames. A glide bends the
+  // pitch by the same ratio, and 250 is under half a cent.
+  glide_ppm: Int = 250,
 }
 
-pub type Setting = sample_rate | longest_delay
+pub type Setting = sample_rate | longest_delay | glide_ppm
+
+pub type Motion = taps.Motion
 
 pub type Problem = bad_setting(Setting) | delay_out_of_range(Size)
 
@@ -33,7 +40,7 @@ Problem is Shown {
 // writing a chunk never overwrites what the longest tap is about to read.
 const chunk_frames = 256
 
-pub type DelayLine { longest: Delay, sound: Ring, taps: List<Delay> }
+pub type DelayLine { longest: Delay, limits: Limits, sound: Ring, taps: List<Tap> }
 
 // Makes a line with a tap for each delay, in samples. This is the only call that allocates.
 pub fn DelayLine.new(delays: [F64], settings: Settings = Settings {}) -> DelayLine fails Problem {
@@ -43,9 +50,13 @@ pub fn DelayLine.new(delays: [F64], settings: Settings = Settings {}) -> DelayLi
   if not 1 <= longest_samples <= max_samples { fail :bad_setting(:longest_delay) }
   longest: Delay = longest_samples * one_sample
 
-  var taps = List<Delay>()
-  for tap, samples in delays { taps.push(checked_delay(tap, samples, longest)) }
-  DelayLine { longest, sound: Ring(reach(longest) + chunk_frames, 0), taps }
+  // At a million, a tap that's gliding back would stop the sound.
+  if not 0 < settings.glide_ppm < 1_000_000 { fail :bad_setting(:glide_ppm) }
+  limits = Limits { glide_step: settings.glide_ppm * one_sample / 1_000_000 }
+
+  var placed = List<Tap>()
+  for tap, samples in delays { placed.push(Tap(checked_delay(tap, samples, longest))) }
+  DelayLine { longest, limits, sound: Ring(reach(longest) + chunk_frames, 0), taps: placed }
 }
 
 pub fn DelayLine.tap_count(self) -> Size { @taps.size }
@@ -54,7 +65,27 @@ pub fn DelayLine.tap_count(self) -> Size { @taps.size }
 pub fn DelayLine.delay(self, tap: Size) -> F64 {
   require tap < @tap_count()
 
-  to_samples(@taps[tap])
+  to_samples(@taps[tap].delay)
+}
+
+// The delay that a tap was last asked for, in samples.
+pub fn DelayLine.target(self, tap: Size) -> F64 {
+  require tap < @tap_count()
+
+  to_samples(@taps[tap].target)
+}
+
+pub fn DelayLine.motion(self, tap: Size) -> Motion {
+  require tap < @tap_count()
+
+  @taps[tap].motion()
+}
+
+// Starts moving a tap to a new delay, in samples.
+pub fn DelayLine.move(edit self, tap: Size, samples: F64) fails Problem {
+  require tap < @tap_count()
+
+  @taps[tap].aim(checked_delay(tap, samples, @longest))
 }
 
 // Takes a block of the mix, of any size, and writes a block for each tap, one after another in
@@ -65,10 +96,26 @@ pub fn DelayLine.process(edit self, mix: [i32], edit out: [i32]) {
   for start in 0..mix.size by chunk_frames {
     end = min(start + chunk_frames, mix.size)
     @sound.write(mix[start..end])
-    for index, delay in @taps {
+    for index in 0..@taps.size {
       channel = index * mix.size
-      playback.steady(@sound.recent(), delay, edit out[channel + start..channel + end])
+      play(edit @taps[index], @limits, @sound.recent(), edit out[channel + start..channel + end])
     }
+  }
+}
+
+// Plays one tap's part of the chunk that has just been written to the end of `sound`.
+fn play(edit tap: Tap, limits: Limits, sound: [i32], edit out: [i32]) {
+  var done: Size = 0
+  while done < out.size {
+    stretch = tap.advance(out.size - done, limits)
+    end = done + stretch.frames()
+    history = sound[..sound.size - (out.size - end)]
+    match stretch {
+      :steady(_, delay) => playback.steady(history, delay, edit out[done..end])
+      :glide(_, from, step) => playback.glide(history, from, step, edit out[done..end])
+    }
+
+    done = end
   }
 }
 

@@ -19,6 +19,23 @@ pub fn steady(history: [i32], delay: Delay, edit out: [i32]) {
   }
 }
 
+// Plays the sound at a delay that changes by `step` ticks before each frame.
+pub fn glide(history: [i32], from: Delay, step: Int, edit out: [i32]) {
+  require step != 0
+
+  // Each pass plays the frames in which the tap stays between the same two samples.
+  var done: Size = 0
+  while done < out.size {
+    delay: Delay = from + (done + 1) * step
+    room = if step > 0 { one_sample - 1 - fraction(delay) } else { fraction(delay) }
+    frames = min(1 + room / step.abs(), out.size - done)
+    later = out.size - done - frames
+    window = window_at(history[..history.size - later], delay, frames)
+    sweep(window, fraction(delay), step, edit out[done..done + frames])
+    done += frames
+  }
+}
+
 // The samples that some frames read at one delay. Frame k lies between items k + 2 and k + 1.
 fn window_at(history: [i32], delay: Delay, frames: Size) -> [i32] {
   require frames + reach(delay) <= history.size
@@ -32,6 +49,14 @@ simd fn filter(window: [i32], weights: Weights, edit out: [i32]) {
   require window.size == out.size + 3
 
   for k in 0..out.size { out[k] = interpolate(window, k, weights) }
+}
+
+simd fn sweep(window: [i32], first: Fraction, step: Int, edit out: [i32]) {
+  require window.size == out.size + 3
+
+  for k in 0..out.size {
+    out[k] = interpolate(window, k, weights_at(first + k * step))
+  }
 }
 
 const weight_bits = fraction_bits + 1

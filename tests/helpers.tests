@@ -26,3 +26,6 @@ pub fn noise(frames: Size) -> List<i32> {
 }
 
 pub fn delayed(mix: [i32], samples: Size) -> List<i32> { copy (silence(samples) + mix)[..mix.size] }
+
+// A signal that rises by 1,000 in each frame, so that a tap's output shows where the tap is.
+pub fn ramp(frames: Size) -> List<i32> { List.filled_by(frames, frame => i32(1000 * frame)) }
