@@ -5,10 +5,10 @@
 
 pub module
 
-import ./core/delay { Delay, from_samples, max_samples, one_sample, to_samples }
-import ./core/playback { reach }
+import ./core/delay { Delay, from_duration, from_samples, max_samples, one_sample, to_samples }
+import ./core/playback { chunk_frames, reach }
 import ./core/ring { Ring }
-import ./core/tap as taps { GlideStep, Limits, Tap }
+import ./core/tap as taps { Countdown, Limits, Tap }
 
 pub data Settings {
   sample_rate: Int = 48_000,
@@ -19,9 +19,13 @@ pub data Settings {
   // The fastest that a tap glides, in samples of delay for each million frames. A glide bends the
   // pitch by the same ratio, and 250 is under half a cent.
   glide_ppm: Int = 250,
+
+  // A correction up to this size is small, and glides. A larger one waits, and then crossfades.
+  largest_glide: Duration = 2ms,
+  crossfade: Duration = 50ms,
 }
 
-pub type Setting = sample_rate | longest_delay | glide_ppm
+pub type Setting = sample_rate | longest_delay | glide_ppm | largest_glide | crossfade
 
 pub type Motion = taps.Motion
 
@@ -36,32 +40,33 @@ Problem is Shown {
   }
 }
 
-// A longer block is played in chunks of this many frames. The ring has that much room to spare, so
-// writing a chunk never overwrites what the longest tap is about to read.
-const chunk_frames = 256
+pub const default_deadline = 30s
 
-pub type DelayLine { longest: Delay, limits: Limits, sound: Ring, taps: List<Tap> }
+pub type DelayLine {
+  sample_rate: Int,
+  longest: Delay,
+  limits: Limits,
+  sound: Ring,
+  taps: List<Tap>,
+}
 
 // Makes a line with a tap for each delay, in samples. This is the only call that allocates.
 pub fn DelayLine.new(delays: [F64], settings: Settings = Settings {}) -> DelayLine fails Problem {
   if settings.sample_rate < 1 { fail :bad_setting(:sample_rate) }
-  longest_samples =
-    frames_in(settings.longest_delay, settings.sample_rate) else fail :bad_setting(:longest_delay)
-  if not 1 <= longest_samples <= max_samples { fail :bad_setting(:longest_delay) }
-  longest: Delay = longest_samples * one_sample
-
-  // At a million, a tap that's gliding back would stop the sound.
-  if not 0 < settings.glide_ppm < 1_000_000 { fail :bad_setting(:glide_ppm) }
-  limits = Limits { glide_step: settings.glide_ppm * one_sample / 1_000_000 }
-
+  longest: Delay = settings.length_of(settings.longest_delay, :longest_delay) * one_sample
+  limits = settings.limits()
   var placed = List<Tap>()
   for tap, samples in delays { placed.push(Tap(checked_delay(tap, samples, longest))) }
-  DelayLine { longest, limits, sound: Ring(reach(longest) + chunk_frames, 0), taps: placed }
+
+  // With a chunk to spare, writing one never overwrites what the longest tap is about to read.
+  sound = Ring(reach(longest) + chunk_frames, 0)
+  DelayLine { sample_rate: settings.sample_rate, longest, limits, sound, taps: placed }
 }
 
 pub fn DelayLine.tap_count(self) -> Size { @taps.size }
 
-// The delay that a tap is playing at, in samples.
+// The delay that a tap is playing at, in samples. During a crossfade, it's the one that's fading
+// in.
 pub fn DelayLine.delay(self, tap: Size) -> F64 {
   require tap < @tap_count()
 
@@ -78,14 +83,17 @@ pub fn DelayLine.target(self, tap: Size) -> F64 {
 pub fn DelayLine.motion(self, tap: Size) -> Motion {
   require tap < @tap_count()
 
-  @taps[tap].motion()
+  @taps[tap].motion(@limits)
 }
 
-// Starts moving a tap to a new delay, in samples.
-pub fn DelayLine.move(edit self, tap: Size, samples: F64) fails Problem {
+// Starts moving a tap to a new delay, in samples. If the correction is large, its crossfade begins
+// once `deadline` more of the mix has been processed.
+pub fn DelayLine.move(edit self, tap: Size, samples: F64, deadline: Duration = default_deadline)
+    fails Problem {
   require tap < @tap_count()
 
-  @taps[tap].aim(checked_delay(tap, samples, @longest))
+  target = checked_delay(tap, samples, @longest)
+  @taps[tap].aim(target, frames_until(deadline, @sample_rate), @limits)
 }
 
 // Takes a block of the mix, of any size, and writes a block for each tap, one after another in
@@ -113,6 +121,7 @@ fn play(edit tap: Tap, limits: Limits, sound: [i32], edit out: [i32]) {
     match stretch {
       :steady(_, delay) => playback.steady(history, delay, edit out[done..end])
       :glide(_, from, step) => playback.glide(history, from, step, edit out[done..end])
+      :crossfade(_, fade, to) => playback.crossfade(history, fade, to, edit out[done..end])
     }
 
     done = end
@@ -128,4 +137,27 @@ fn checked_delay(tap: Size, samples: F64, longest: Delay) -> Delay fails Problem
 // Rounds down. Returns none if the count doesn't fit in an Int.
 fn frames_in(duration: Duration, sample_rate: Int) -> Int? {
   duration.micros().mul_div(sample_rate, 1_000_000, :floor)
+}
+
+// A deadline that has passed is due at once, and one that's too far off to count never comes.
+fn frames_until(deadline: Duration, sample_rate: Int) -> Countdown {
+  if deadline <= 0s { 0 } else { frames_in(deadline, sample_rate) else Int.max_value() }
+}
+
+fn Settings.limits(self) -> Limits fails Problem {
+  // At a million, a tap that's gliding back would stop the sound.
+  if not 0 < @glide_ppm < 1_000_000 { fail :bad_setting(:glide_ppm) }
+  largest_glide = from_duration(@largest_glide, @sample_rate) else fail :bad_setting(:largest_glide)
+  Limits {
+    glide_step: @glide_ppm * one_sample / 1_000_000,
+    largest_glide,
+    fade_length: @length_of(@crossfade, :crossfade),
+  }
+}
+
+// A setting's length in frames, from 1 to max_samples.
+fn Settings.length_of(self, duration: Duration, setting: Setting) -> Size fails Problem {
+  frames = frames_in(duration, @sample_rate) else fail :bad_setting(setting)
+  if not 1 <= frames <= max_samples { fail :bad_setting(setting) }
+  frames
 }

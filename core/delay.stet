@@ -24,3 +24,11 @@ pub fn from_samples(samples: F64) -> Delay? {
 }
 
 pub fn to_samples(delay: Delay) -> F64 { F64(delay) / F64(one_sample) }
+
+// The ticks in a length of time, rounded down. Returns none if it's negative, or longer than any
+// delay.
+pub fn from_duration(duration: Duration, sample_rate: Int) -> Size? {
+  millionths = try duration.micros().checked_mul(sample_rate)
+  if not 0 <= millionths <= max_samples * 1_000_000 { return none }
+  millionths / 1_000_000 * one_sample + millionths % 1_000_000 * one_sample / 1_000_000
+}

@@ -9,3 +9,7 @@ test "a number that's out of range isn't a delay" {
 test "a delay survives a trip through a float" (delay: Delay) {
   expect from_samples(to_samples(delay)) == delay
 }
+
+expect from_duration(2ms, 48_000) == 96 * one_sample
+expect from_duration(5ms, 44_100) == 220 * one_sample + one_sample / 2
+expect from_duration(-1us, 48_000) is none

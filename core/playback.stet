@@ -3,6 +3,10 @@
 // Each takes a `history` whose last sample arrived in the same frame as the last sample of `out`.
 // So sound that is unwritten or overwritten is out of the slice's bounds.
 import ./delay { Delay, Fraction, fraction, fraction_bits, one_sample, whole_samples }
+import ./tap { Fade }
+
+// The most frames that are played at a time.
+pub const chunk_frames = 256
 
 // How many samples before the current one a tap reads.
 pub fn reach(delay: Delay) -> Size { whole_samples(delay) + 2 }
@@ -36,6 +40,17 @@ pub fn glide(history: [i32], from: Delay, step: Int, edit out: [i32]) {
   }
 }
 
+// Plays the next frames of a crossfade. The two gains always add up to one, so the result is never
+// louder than the louder side.
+pub fn crossfade(history: [i32], fade: Fade, to: Delay, edit out: [i32]) {
+  require out.size <= chunk_frames and fade.done + out.size <= fade.length
+
+  var incoming = [i32(0); chunk_frames]
+  steady(history, to, edit incoming[..out.size])
+  steady(history, fade.from, edit out)
+  blend(incoming[..out.size], fade, edit out)
+}
+
 // The samples that some frames read at one delay. Frame k lies between items k + 2 and k + 1.
 fn window_at(history: [i32], delay: Delay, frames: Size) -> [i32] {
   require frames + reach(delay) <= history.size
@@ -56,6 +71,20 @@ simd fn sweep(window: [i32], first: Fraction, step: Int, edit out: [i32]) {
 
   for k in 0..out.size {
     out[k] = interpolate(window, k, weights_at(first + k * step))
+  }
+}
+
+const gain_bits = 30
+
+simd fn blend(incoming: [i32], fade: Fade, edit out: [i32]) {
+  require incoming.size == out.size and fade.done + out.size <= fade.length
+
+  // The slope has twice a gain's bits, so that its rounding doesn't add up over a long fade.
+  slope = (1 << (2 * gain_bits)) / (fade.length + 1)
+  for k in 0..out.size {
+    gain = ((fade.done + k + 1) * slope) >> gain_bits
+    sum = Int(out[k]) * ((1 << gain_bits) - gain) + Int(incoming[k]) * gain
+    out[k] = i32((sum + (1 << (gain_bits - 1))) >> gain_bits)
   }
 }
 

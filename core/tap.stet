@@ -1,44 +1,83 @@
 // Decides where a tap is in each frame. It never touches the sound.
-import ./delay { Delay, one_sample }
+import ./delay { Delay, max_samples, one_sample }
 
 pub type GlideStep = Int where 0 < it < one_sample
+pub type FadeLength = Int where 1 <= it <= max_samples
+pub type Countdown = Int where 0 <= it
 
 // The rules that all of a line's taps move by.
 pub data Limits {
   // The most that a delay changes in one frame of a glide, in ticks.
   glide_step: GlideStep,
+
+  // A correction of more ticks than this is large, and is made by a crossfade.
+  largest_glide: Size,
+  fade_length: FadeLength,
 }
 
-pub type Motion = steady | gliding
+pub type Motion = steady | gliding | waiting | crossfading
+
+// A crossfade away from the delay `from`, of which `done` frames have been played.
+pub data Fade { from: Delay, done: Size, length: FadeLength } where done < length
 
 // Some frames in which a tap does just one thing. A glide takes its first step before its first
 // frame.
-pub type Stretch = steady(frames: Size, delay: Delay) | glide(frames: Size, from: Delay, step: Int)
+pub type Stretch =
+  | steady(frames: Size, delay: Delay)
+  | glide(frames: Size, from: Delay, step: Int)
+  | crossfade(frames: Size, fade: Fade, to: Delay)
 
 pub fn Stretch.frames(self) -> Size {
   match self {
-    :steady(frames, _) | :glide(frames, _, _) => frames
+    :steady(frames, _) | :glide(frames, _, _) | :crossfade(frames, _, _) => frames
   }
 }
 
-pub type Tap { pub readonly delay: Delay, pub readonly target: Delay }
+pub type Tap {
+  // During a crossfade, this is the delay that's fading in.
+  pub readonly delay: Delay,
+  pub readonly target: Delay,
+  pub readonly fade: Fade? = none,
+
+  // How many more frames a large correction may wait.
+  pub readonly due_in: Countdown = 0,
+}
 
 pub fn Tap.new(delay: Delay) -> Tap { Tap { delay, target: delay } }
 
-pub fn Tap.motion(self) -> Motion {
+pub fn Tap.motion(self, limits: Limits) -> Motion {
+  if @fade is not none { return :crossfading }
+  if @is_far(limits) { return :waiting }
   if @delay == @target { :steady } else { :gliding }
 }
 
-pub fn Tap.aim(edit self, target: Delay) { @target = target }
+fn Tap.is_far(self, limits: Limits) -> Bool { (@target - @delay).abs() > limits.largest_glide }
+
+// A correction that's already waiting keeps its deadline if that's sooner. Otherwise a thermometer
+// that reports every second would put it off forever.
+pub fn Tap.aim(edit self, target: Delay, deadline: Countdown, limits: Limits) {
+  @due_in = if @is_far(limits) { min(@due_in, deadline) } else { deadline }
+  @target = target
+}
 
 // Moves the tap on by at least one frame and at most `frames`, and says what it plays in them.
 pub fn Tap.advance(edit self, frames: Size, limits: Limits) -> Stretch {
   require frames > 0
 
-  match @motion() {
-    :steady => :steady(frames, @delay)
-    :gliding => @glide(frames, limits.glide_step)
+  stretch: Stretch = if @fade is some(fade) {
+    @continue_fade(frames, fade)
+  } else if @delay == @target {
+    :steady(frames, @delay)
+  } else if not @is_far(limits) {
+    @glide(frames, limits.glide_step)
+  } else if @due_in > 0 {
+    :steady(min(frames, @due_in), @delay)
+  } else {
+    @begin_fade(frames, limits.fade_length)
   }
+
+  @due_in = max(@due_in - stretch.frames(), 0)
+  stretch
 }
 
 // Takes as many equal steps as fit. What's left at the end is one shorter step.
@@ -52,4 +91,17 @@ fn Tap.glide(edit self, frames: Size, largest_step: GlideStep) -> Stretch {
   step = if @target > from { step_size } else { -step_size }
   @delay = from + steps * step
   :glide(steps, from, step)
+}
+
+fn Tap.begin_fade(edit self, frames: Size, length: FadeLength) -> Stretch {
+  fade = Fade { from: @delay, done: 0, length }
+  @delay = @target
+  @continue_fade(frames, fade)
+}
+
+fn Tap.continue_fade(edit self, frames: Size, fade: Fade) -> Stretch {
+  played = min(frames, fade.length - fade.done)
+  done = fade.done + played
+  @fade = if done < fade.length { Fade { ..fade, done } } else { none }
+  :crossfade(played, fade, @delay)
 }

@@ -1,0 +1,110 @@
+import towerdelay { DelayLine, Settings }
+import ./helpers { delayed, noise, play, play_in_blocks, ramp }
+
+// At this rate, a millisecond is a sample.
+const settings = Settings {
+  sample_rate: 1000,
+  longest_delay: 300ms,
+  largest_glide: 2ms,
+  crossfade: 4ms,
+}
+
+// A line whose one tap is 10 samples late, in the middle of loud music.
+fn busy_line() -> DelayLine {
+  var line = DelayLine([10.0], settings)
+  _ = play(edit line, noise(400))
+  line
+}
+
+// Plays loud music until the tap stops waiting, and counts the frames that it stayed put for.
+fn frames_waited(edit line: DelayLine) -> Int {
+  before = line.delay(0)
+  for frame in 0..1000 {
+    _ = play(edit line, [i32.max_value()])
+    if line.delay(0) != before { return frame }
+  }
+
+  panic("the tap never moved")
+}
+
+test "a correction is large if it's more than largest_glide, either way" {
+  var line = busy_line()
+  line.move(0, each(8.0, 12.0))
+  expect line.motion(0) == :gliding
+  line.move(0, each(7.999, 12.001))
+  expect line.motion(0) == :waiting
+}
+
+test "a crossfade is a straight line from the old delay to the new one" {
+  mix = ramp(40).map(sample => sample + 1_000_000_000)
+  var line = DelayLine([10.0], settings)
+  _ = play(edit line, mix[..30])
+  line.move(0, 20.0, deadline: 2ms)
+  played = play_in_blocks(edit line, mix[30..], each(1, 3, 10))[0]
+  expect List.filled_by(10, k => Int(mix[30 + k] - played[k]) / 1000)
+    == [10, 10, 12, 14, 16, 18, 20, 20, 20, 20]
+}
+
+test "a tap is exact until its deadline, and again after its crossfade" {
+  mix = noise(1500)
+  var line = DelayLine([1.0], settings)
+  line.move(0, 300.0, deadline: 1s)
+  played = play_in_blocks(edit line, mix, each(1, 100, 1500))[0]
+  expect played[..1000] == delayed(mix, 1)[..1000]
+  expect played[1000] != delayed(mix, 1)[1000]
+  expect played[1004..] == delayed(mix, 300)[1004..]
+}
+
+test "a crossfade keeps full scale without a dip or an overflow" {
+  level = each(i32.min_value(), i32.max_value())
+  var line = DelayLine([10.0], Settings { ..settings, crossfade: 600ms })
+  _ = play(edit line, List.filled(100, level))
+  line.move(0, 50.5, deadline: 0s)
+  expect play(edit line, List.filled(700, level))[0] == List.filled(700, level)
+}
+
+test "new readings don't put off a deadline" {
+  var line = busy_line()
+  line.move(0, 50.0, deadline: 100ms)
+  _ = play(edit line, noise(60))
+  line.move(0, 55.0, deadline: 100ms)
+  expect frames_waited(edit line) == 40 and line.delay(0) == 55.0
+}
+
+test "a deadline can be brought forward" {
+  var line = busy_line()
+  line.move(0, 50.0, deadline: Duration.from_seconds(Int.max_value()))
+  line.move(0, 50.0, deadline: 7ms)
+  expect frames_waited(edit line) == 7
+}
+
+test "a deadline that has passed is due at once" {
+  var line = busy_line()
+  line.move(0, 50.0, deadline: each(0s, -1h))
+  expect frames_waited(edit line) == 0
+}
+
+test "a correction that's withdrawn takes its deadline with it" {
+  var line = busy_line()
+  line.move(0, 50.0, deadline: 5ms)
+  line.move(0, 10.0)
+  expect line.motion(0) == :steady
+  line.move(0, 50.0, deadline: 100ms)
+  expect frames_waited(edit line) == 100
+}
+
+test "a crossfade finishes before the next one begins" {
+  var line = busy_line()
+  line.move(0, 50.0, deadline: 0s)
+  _ = play(edit line, noise(1))
+  line.move(0, 90.0, deadline: 0s)
+  expect line.motion(0) == :crossfading and line.delay(0) == 50.0
+  expect frames_waited(edit line) == 3
+}
+
+test "bad crossfade settings are refused" {
+  expect DelayLine([], Settings { crossfade: each(-1s, 0s, 1h) }) fails :bad_setting(:crossfade)
+  expect DelayLine([], Settings { largest_glide: each(-1us, 1h) }) fails :bad_setting(
+    :largest_glide
+  )
+}
