@@ -7,6 +7,7 @@ pub module
 
 import ./core/delay { Delay, from_duration, from_samples, max_samples, one_sample, to_samples }
 import ./core/playback { chunk_frames, reach }
+import ./core/quiet { QuietRuns }
 import ./core/ring { Ring }
 import ./core/tap as taps { Countdown, Limits, Tap }
 
@@ -23,9 +24,12 @@ pub data Settings {
   // A correction up to this size is small, and glides. A larger one waits, and then crossfades.
   largest_glide: Duration = 2ms,
   crossfade: Duration = 50ms,
+
+  // A passage is quiet if no sample in it is further from 0 than this, which is -40 dBFS.
+  quiet_level: i32 = i32.max_value() / 100,
 }
 
-pub type Setting = sample_rate | longest_delay | glide_ppm | largest_glide | crossfade
+pub type Setting = sample_rate | longest_delay | glide_ppm | largest_glide | crossfade | quiet_level
 
 pub type Motion = taps.Motion
 
@@ -47,6 +51,7 @@ pub type DelayLine {
   longest: Delay,
   limits: Limits,
   sound: Ring,
+  quiet: QuietRuns,
   taps: List<Tap>,
 }
 
@@ -55,12 +60,21 @@ pub fn DelayLine.new(delays: [F64], settings: Settings = Settings {}) -> DelayLi
   if settings.sample_rate < 1 { fail :bad_setting(:sample_rate) }
   longest: Delay = settings.length_of(settings.longest_delay, :longest_delay) * one_sample
   limits = settings.limits()
+  if settings.quiet_level < 0 { fail :bad_setting(:quiet_level) }
+
   var placed = List<Tap>()
   for tap, samples in delays { placed.push(Tap(checked_delay(tap, samples, longest))) }
 
   // With a chunk to spare, writing one never overwrites what the longest tap is about to read.
-  sound = Ring(reach(longest) + chunk_frames, 0)
-  DelayLine { sample_rate: settings.sample_rate, longest, limits, sound, taps: placed }
+  capacity = reach(longest) + chunk_frames
+  DelayLine {
+    sample_rate: settings.sample_rate,
+    longest,
+    limits,
+    sound: Ring(capacity, 0),
+    quiet: QuietRuns(capacity, settings.quiet_level),
+    taps: placed,
+  }
 }
 
 pub fn DelayLine.tap_count(self) -> Size { @taps.size }
@@ -87,7 +101,7 @@ pub fn DelayLine.motion(self, tap: Size) -> Motion {
 }
 
 // Starts moving a tap to a new delay, in samples. If the correction is large, its crossfade begins
-// once `deadline` more of the mix has been processed.
+// at the next quiet passage, or at the latest once `deadline` more of the mix has been processed.
 pub fn DelayLine.move(edit self, tap: Size, samples: F64, deadline: Duration = default_deadline)
     fails Problem {
   require tap < @tap_count()
@@ -104,18 +118,21 @@ pub fn DelayLine.process(edit self, mix: [i32], edit out: [i32]) {
   for start in 0..mix.size by chunk_frames {
     end = min(start + chunk_frames, mix.size)
     @sound.write(mix[start..end])
+    @quiet.listen(mix[start..end])
     for index in 0..@taps.size {
       channel = index * mix.size
-      play(edit @taps[index], @limits, @sound.recent(), edit out[channel + start..channel + end])
+      edit part = out[channel + start..channel + end]
+      play(edit @taps[index], @limits, @sound.recent(), @quiet.recent(), edit part)
     }
   }
 }
 
 // Plays one tap's part of the chunk that has just been written to the end of `sound`.
-fn play(edit tap: Tap, limits: Limits, sound: [i32], edit out: [i32]) {
+fn play(edit tap: Tap, limits: Limits, sound: [i32], quiet_runs: [i32], edit out: [i32]) {
   var done: Size = 0
   while done < out.size {
-    stretch = tap.advance(out.size - done, limits)
+    left = out.size - done
+    stretch = tap.advance(left, limits, quiet_runs[..quiet_runs.size - left + 1])
     end = done + stretch.frames()
     history = sound[..sound.size - (out.size - end)]
     match stretch {

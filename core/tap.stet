@@ -1,5 +1,5 @@
 // Decides where a tap is in each frame. It never touches the sound.
-import ./delay { Delay, max_samples, one_sample }
+import ./delay { Delay, max_samples, one_sample, whole_samples }
 
 pub type GlideStep = Int where 0 < it < one_sample
 pub type FadeLength = Int where 1 <= it <= max_samples
@@ -61,7 +61,8 @@ pub fn Tap.aim(edit self, target: Delay, deadline: Countdown, limits: Limits) {
 }
 
 // Moves the tap on by at least one frame and at most `frames`, and says what it plays in them.
-pub fn Tap.advance(edit self, frames: Size, limits: Limits) -> Stretch {
+// `quiet_runs` ends with the first of those frames.
+pub fn Tap.advance(edit self, frames: Size, limits: Limits, quiet_runs: [i32]) -> Stretch {
   require frames > 0
 
   stretch: Stretch = if @fade is some(fade) {
@@ -70,14 +71,33 @@ pub fn Tap.advance(edit self, frames: Size, limits: Limits) -> Stretch {
     :steady(frames, @delay)
   } else if not @is_far(limits) {
     @glide(frames, limits.glide_step)
-  } else if @due_in > 0 {
-    :steady(min(frames, @due_in), @delay)
   } else {
-    @begin_fade(frames, limits.fade_length)
+    wait = min(@due_in, @frames_short_of_quiet(limits.fade_length, quiet_runs))
+    if wait > 0 {
+      :steady(min(frames, wait), @delay)
+    } else {
+      @begin_fade(frames, limits.fade_length)
+    }
   }
 
   @due_in = max(@due_in - stretch.frames(), 0)
   stretch
+}
+
+// A crossfade is quiet if one quiet passage covers all that it would play at both delays, and all
+// that it would skip or repeat between them. That's the sound at the tower, which left the stage
+// some time ago. Returns how many frames that passage lacks, which is the least it could take to
+// get there.
+fn Tap.frames_short_of_quiet(self, fade_length: FadeLength, quiet_runs: [i32]) -> Int {
+  nearer = whole_samples(min(@delay, @target))
+  farther = whole_samples(max(@delay, @target))
+
+  // Interpolation reads three more samples than it plays.
+  needed = farther - nearer + fade_length + 3
+
+  // If the fade would run into sound that hasn't arrived, the newest sound has to stand for it.
+  end_age = max(nearer - fade_length, 0)
+  max(needed - Int(quiet_runs[quiet_runs.size - 1 - end_age]), 0)
 }
 
 // Takes as many equal steps as fit. What's left at the end is one shorter step.

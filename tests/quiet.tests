@@ -1,0 +1,71 @@
+import towerdelay { DelayLine, Settings }
+import ./helpers { delayed, play, play_in_blocks, silence }
+
+// At this rate, a millisecond is a sample.
+const settings = Settings {
+  sample_rate: 1000,
+  longest_delay: 300ms,
+  crossfade: 10ms,
+  quiet_level: 100,
+}
+
+fn loud(frames: Size) -> List<i32> { List.filled_by(frames, k => i32(101 + k)) }
+
+fn murmur(frames: Size) -> List<i32> { List.filled_by(frames, k => i32(k * 37 % 201 - 100)) }
+
+// A line that's waiting to move its tap, in the middle of loud music.
+fn waiting_line(from: F64, to: F64) -> DelayLine {
+  var line = DelayLine([from], settings)
+  _ = play(edit line, loud(400))
+  line.move(0, to)
+  line
+}
+
+// The frame of the mix in which the crossfade begins.
+fn fade_start(from: F64, to: F64, mix: [i32]) -> Int? {
+  var line = waiting_line(from, to)
+  for frame, sample in mix {
+    _ = play(edit line, [sample])
+    if line.motion(0) != :waiting { return frame }
+  }
+
+  none
+}
+
+test "a tap moves when the quiet reaches its tower, and not when the stage falls quiet" {
+  // The oldest sample that the fade reads is 2 before the longer delay.
+  expect fade_start(200.0, 205.0, murmur(18) + loud(400)) == 207
+  expect fade_start(205.0, 200.0, murmur(18) + loud(400)) == 207
+}
+
+test "a gap that's one frame too short is passed over" {
+  expect fade_start(200.0, 205.0, murmur(17) + loud(400)) is none
+}
+
+test "a drumbeat between the two delays is never skipped or played twice" {
+  (from, to) = each((100.0, 200.0), (200.0, 100.0))
+  expect fade_start(from, to, murmur(90) + loud(1) + murmur(90) + loud(400)) is none
+}
+
+test "a tower too near to see its whole fade ahead waits for that much quiet behind it" {
+  expect fade_start(1.0, 6.0, murmur(100)) == 17
+}
+
+test "a crossfade in a gap leaves every loud sample exact" {
+  mix = loud(100) + silence(18) + loud(500)
+  var line = waiting_line(200.0, 205.0)
+  played = play_in_blocks(edit line, mix, each(1, 50, 618))[0]
+  expect played[200..309] == delayed(mix, 200)[200..309]
+  expect played[309..] == delayed(mix, 205)[309..]
+}
+
+test "a move before the show begins is made at once" {
+  var line = DelayLine([10.0], settings)
+  line.move(0, 300.0)
+  _ = play(edit line, silence(10))
+  expect line.delay(0) == 300.0 and line.motion(0) == :steady
+}
+
+test "a negative quiet level is refused" {
+  expect DelayLine([], Settings { quiet_level: -1 }) fails :bad_setting(:quiet_level)
+}
