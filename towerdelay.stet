@@ -5,6 +5,7 @@
 
 pub module
 
+import ./core/air
 import ./core/delay { Delay, from_duration, from_samples, max_samples, one_sample, to_samples }
 import ./core/playback { chunk_frames, reach }
 import ./core/quiet { QuietRuns }
@@ -29,16 +30,31 @@ pub data Settings {
   quiet_level: i32 = i32.max_value() / 100,
 }
 
+pub data Tower {
+  // How far the tower is from the stage's loudspeakers.
+  meters: F64,
+
+  // This is added to the sound's travel time. Some 10 ms makes the music seem to come from the
+  // stage, and a negative offset makes up for the latency of the tower's own equipment.
+  offset: Duration = 0s,
+}
+
 pub type Setting = sample_rate | longest_delay | glide_ppm | largest_glide | crossfade | quiet_level
 
 pub type Motion = taps.Motion
 
-pub type Problem = bad_setting(Setting) | delay_out_of_range(Size)
+pub type Problem =
+  | bad_setting(Setting)
+  | bad_temperature
+  | bad_distance(tap: Size)
+  | delay_out_of_range(tap: Size)
 
 Problem is Shown {
   fn text(self) -> Text {
     match self {
       :bad_setting(setting) => "the setting {setting.name} is out of range"
+      :bad_temperature => "the air temperature has to be from -90 to 60 degrees Celsius"
+      :bad_distance(tap) => "the distance for tap {tap} is negative, or isn't a number"
       :delay_out_of_range(tap) => "tap {tap} needs a delay between one sample and longest_delay"
     }
   }
@@ -55,7 +71,7 @@ pub type DelayLine {
   taps: List<Tap>,
 }
 
-// Makes a line with a tap for each delay, in samples. This is the only call that allocates.
+// Makes a line with a tap for each delay, in samples.
 pub fn DelayLine.new(delays: [F64], settings: Settings = Settings {}) -> DelayLine fails Problem {
   if settings.sample_rate < 1 { fail :bad_setting(:sample_rate) }
   longest: Delay = settings.length_of(settings.longest_delay, :longest_delay) * one_sample
@@ -75,6 +91,21 @@ pub fn DelayLine.new(delays: [F64], settings: Settings = Settings {}) -> DelayLi
     quiet: QuietRuns(capacity, settings.quiet_level),
     taps: placed,
   }
+}
+
+// Makes a line with a tap for each tower, already in time for this air temperature.
+pub fn DelayLine.for_towers(
+  towers: [Tower],
+  celsius: F64,
+  settings: Settings = Settings {},
+) -> DelayLine fails Problem {
+  speed = air.speed_of_sound(celsius) else fail :bad_temperature
+  var delays = List<F64>()
+  for tap, tower in towers {
+    delays.push(tower.samples_late(tap, speed, settings.sample_rate))
+  }
+
+  DelayLine(delays, settings)
 }
 
 pub fn DelayLine.tap_count(self) -> Size { @taps.size }
@@ -110,6 +141,26 @@ pub fn DelayLine.move(edit self, tap: Size, samples: F64, deadline: Duration = d
   @taps[tap].aim(target, frames_until(deadline, @sample_rate), @limits)
 }
 
+// Starts moving each tap to its tower's delay at this air temperature, as `move` does. If any of
+// the delays is refused, no tap moves.
+pub fn DelayLine.align(
+  edit self,
+  towers: [Tower],
+  celsius: F64,
+  deadline: Duration = default_deadline,
+) fails Problem {
+  require towers.size == @tap_count()
+
+  speed = air.speed_of_sound(celsius) else fail :bad_temperature
+  for tap, tower in towers {
+    _ = checked_delay(tap, tower.samples_late(tap, speed, @sample_rate), @longest)
+  }
+
+  for tap, tower in towers {
+    @move(tap, tower.samples_late(tap, speed, @sample_rate), deadline)
+  }
+}
+
 // Takes a block of the mix, of any size, and writes a block for each tap, one after another in
 // `out`. A tap plays silence until the start of the mix reaches it.
 pub fn DelayLine.process(edit self, mix: [i32], edit out: [i32]) {
@@ -143,6 +194,12 @@ fn play(edit tap: Tap, limits: Limits, sound: [i32], quiet_runs: [i32], edit out
 
     done = end
   }
+}
+
+fn Tower.samples_late(self, tap: Size, meters_per_second: F64, sample_rate: Int) -> F64
+    fails Problem {
+  if not @meters >= 0.0 { fail :bad_distance(tap) }
+  (@meters / meters_per_second + @offset.float_seconds()) * F64(sample_rate)
 }
 
 fn checked_delay(tap: Size, samples: F64, longest: Delay) -> Delay fails Problem {

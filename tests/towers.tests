@@ -1,0 +1,68 @@
+import towerdelay { DelayLine, Settings, Tower }
+import ./helpers { play, silence }
+
+const towers = [Tower { meters: 50.0 }, Tower { meters: 200.0, offset: 10ms }]
+
+fn is_near(samples: F64, expected: F64) -> Bool { (samples - expected).abs() < 0.01 }
+
+test "a tower's delay is the sound's travel time plus its offset" {
+  // At 30 degrees, sound travels 349.02 meters in a second.
+  line = DelayLine.for_towers(towers, celsius: 30.0)
+  expect is_near(line.delay(0), 6876.41) and is_near(line.delay(1), 27_505.63 + 480.0)
+}
+
+test "a click leaves a tower just as the stage's click arrives" {
+  var line = DelayLine.for_towers([Tower { meters: 33.13 }], 0.0, Settings { sample_rate: 44_100 })
+  expect play(edit line, [i32(1_000_000)] + silence(4999))[0]
+    == silence(4410) + [i32(1_000_000)] + silence(589)
+}
+
+test "as the air cools, a near tower glides and a far one waits" {
+  var line = DelayLine.for_towers(towers, celsius: 30.0)
+  line.align(towers, celsius: 26.0)
+  expect line.motion(0) == :gliding and line.motion(1) == :waiting
+
+  cooled = DelayLine.for_towers(towers, celsius: 26.0)
+  expect line.target(0) == cooled.delay(0) and line.target(1) == cooled.delay(1)
+}
+
+test "align passes its deadline on" {
+  var line = DelayLine.for_towers(towers, celsius: 30.0)
+  line.align(towers, celsius: 26.0, deadline: 1ms)
+  _ = play(edit line, List.filled(48, i32.max_value()))
+  expect line.motion(1) == :crossfading
+}
+
+type Centimeters = Int where 100 <= it <= 50_000
+type TenthsOfDegree = Int where -900 < it <= 600
+
+test "cooler air and a longer way each add delay" (distance: Centimeters, heat: TenthsOfDegree) {
+  (meters, celsius) = (F64(distance) / 100.0, F64(heat) / 10.0)
+  pair = [Tower { meters }, Tower { meters: meters + 0.01 }]
+  var line = DelayLine.for_towers(pair, celsius, Settings { sample_rate: 1000 })
+  line.align(pair, F64(heat - 1) / 10.0)
+  expect line.delay(1) > line.delay(0) and line.target(0) > line.delay(0)
+}
+
+test "a bad reading moves no tower" {
+  var line = DelayLine.for_towers(towers, celsius: 30.0)
+  expect line.align(towers, celsius: each(85.0, -127.0, 0.0 / 0.0)) fails :bad_temperature
+  expect line.motion(0) == :steady and line.motion(1) == :steady
+}
+
+test "if the last tower no longer fits in the ring, no tower moves" {
+  var line = DelayLine.for_towers(towers, celsius: 30.0, Settings { longest_delay: 585ms })
+  expect line.align(towers, celsius: 20.0) fails :delay_out_of_range(1)
+  expect line.motion(0) == :steady and line.motion(1) == :steady
+}
+
+test "a tower that can't be placed is refused" {
+  expect DelayLine.for_towers(
+    [Tower { meters: each(-1.0, 0.0 / 0.0), offset: 1s }],
+    30.0,
+  ) fails :bad_distance(0)
+  expect DelayLine.for_towers(
+    [Tower { meters: each(1.0, 1e6, F64.infinity()), offset: -5ms }],
+    30.0,
+  ) fails :delay_out_of_range(0)
+}
