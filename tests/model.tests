@@ -1,0 +1,106 @@
+import random
+import towerdelay { DelayLine, Settings }
+import ./helpers { play, play_in_blocks }
+import ./plain { PlainTap, Rules }
+
+const tap_count = 3
+const longest = 40
+const quiet_level = 1000
+
+// Fixed point may differ from the exact curve by a quarter of a 24-bit sample's last bit.
+const tolerance = 64.0
+
+type Gap = Int where 0 <= it <= 6
+type Fade = Int where 1 <= it <= 300
+type Ppm = Int where 0 < it < 1_000_000
+
+// At a sample rate of 1,000, so that a millisecond is a frame.
+data Rig { glide_ppm: Ppm, largest_glide: Gap, crossfade: Fade }
+
+type Step = play(List<i32>) | move(tap: Size, samples: F64, deadline: Int)
+
+fn Rig.line(self) -> DelayLine {
+  settings = Settings {
+    sample_rate: 1000,
+    longest_delay: longest * 1ms,
+    glide_ppm: @glide_ppm,
+    largest_glide: @largest_glide * 1ms,
+    crossfade: @crossfade * 1ms,
+    quiet_level,
+  }
+
+  DelayLine(List.filled(tap_count, 20.0), settings)
+}
+
+fn Rig.rules(self) -> Rules {
+  tick = 1.0 / F64(1 << 28)
+  Rules {
+    glide_step: (F64(@glide_ppm) / 1e6 / tick).floor() * tick,
+    largest_glide: F64(@largest_glide),
+    crossfade: @crossfade,
+    quiet_level,
+  }
+}
+
+// Loud and quiet passages, with moves between them. The moves favor whole samples, and the two ends
+// of the ring.
+fn any_show(seed: u32) -> List<Step> {
+  var rng = random.new(seed), steps = List<Step>()
+  for _ in 0..24 {
+    for _ in 0..rng.below(3) {
+      samples = match rng.below(6) {
+        0 => 1.0
+        1 => F64(longest)
+        2 => F64(18 + rng.below(5))
+        3 => 17.0 + F64(rng.below(6 * 1024)) / 1024.0
+        else => 1.0 + F64(rng.below((longest - 1) * 1024)) / 1024.0
+      }
+
+      steps.push(:move(rng.below(tap_count), samples, rng.below(200)))
+    }
+
+    frames = rng.below(if rng.chance(0.15) { 400 } else { 40 })
+    peak = if rng.chance(0.5) { quiet_level } else { Int(i32.max_value()) }
+    steps.push(:play(List.filled_by(frames, _ => i32(rng.below(2 * peak + 1) - peak))))
+  }
+
+  steps
+}
+
+test "the line plays what the plain taps do" (rig: Rig, seed: u32) {
+  var line = rig.line(), mix = List<i32>()
+  var taps = List.filled(tap_count, PlainTap { delay: 20.0, target: 20.0 })
+  rules = rig.rules()
+  for step in any_show(seed) {
+    match step {
+      :move(tap, samples, deadline) => {
+        line.move(tap, samples, deadline * 1ms)
+        taps[tap].move(samples, mix.size + deadline, rules)
+      }
+      :play(block) => {
+        channels = play(edit line, block)
+        for frame, sample in block {
+          mix.push(sample)
+          for tap, played in channels {
+            expect (F64(played[frame]) - taps[tap].play(mix, rules)).abs() <= tolerance
+          }
+        }
+      }
+    }
+
+    for tap, plain_tap in taps { expect line.delay(tap) == plain_tap.delay }
+  }
+}
+
+test "the size of the blocks makes no difference, to the bit" (rig: Rig, seed: u32, size: Fade) {
+  var whole = rig.line(), cut = rig.line()
+  for step in any_show(seed) {
+    match step {
+      :move(tap, samples, deadline) => {
+        whole.move(tap, samples, deadline * 1ms)
+        cut.move(tap, samples, deadline * 1ms)
+      }
+      :play(block) => expect play(edit whole, block) == play_in_blocks(edit cut, block, size)
+    }
+  }
+}

@@ -1,0 +1,71 @@
+// A slow and obvious tap, for the tests to compare the package with. It keeps the whole mix, works
+// a frame at a time in floating point, and calls nothing of the package's.
+
+// Lengths of time are in frames.
+pub data Rules { glide_step: F64, largest_glide: F64, crossfade: Int, quiet_level: Int }
+
+pub data PlainTap {
+  delay: F64,
+  target: F64,
+  due_at: Int = 0,
+  fading_from: F64 = 0.0,
+  fade_left: Int = 0,
+}
+
+pub fn PlainTap.move(edit self, target: F64, due_at: Int, rules: Rules) {
+  if not @has_far_to_go(rules) or due_at < @due_at { @due_at = due_at }
+  @target = target
+}
+
+// What the tap plays in the frame in which the last sample of `mix` arrives.
+pub fn PlainTap.play(edit self, mix: [i32], rules: Rules) -> F64 {
+  now = mix.size - 1
+  if @fade_left == 0 {
+    if not @has_far_to_go(rules) {
+      @delay += (@target - @delay).clamp(-rules.glide_step, rules.glide_step)
+    } else if now >= @due_at or @is_quiet(mix, rules) {
+      (@fading_from, @delay, @fade_left) = (@delay, @target, rules.crossfade)
+    }
+  }
+
+  sound = sound_at(mix, @delay)
+  if @fade_left == 0 { return sound }
+  old_share = F64(@fade_left) / F64(rules.crossfade + 1)
+  @fade_left -= 1
+  old_share * sound_at(mix, @fading_from) + (1.0 - old_share) * sound
+}
+
+fn PlainTap.has_far_to_go(self, rules: Rules) -> Bool {
+  (@target - @delay).abs() > rules.largest_glide
+}
+
+// Looks at every sample from the first that a crossfade would read to the last. If that runs past
+// the present, it looks as much further back instead.
+fn PlainTap.is_quiet(self, mix: [i32], rules: Rules) -> Bool {
+  now = mix.size - 1
+  first = now - whole(max(@delay, @target)) - 2
+  last = now + rules.crossfade - 1 - whole(min(@delay, @target)) + 1
+  unseen = max(last - now, 0)
+  for frame in first - unseen..=last - unseen {
+    if sample_at(mix, frame).abs() > F64(rules.quiet_level) { return false }
+  }
+
+  true
+}
+
+// The textbook Catmull-Rom spline, clipped at full scale.
+fn sound_at(mix: [i32], delay: F64) -> F64 {
+  frame = mix.size - 1 - whole(delay)
+  t = delay - delay.floor()
+  (a, b) = (sample_at(mix, frame + 1), sample_at(mix, frame))
+  (c, d) = (sample_at(mix, frame - 1), sample_at(mix, frame - 2))
+  curve =
+    b + 0.5 * t * (c - a + t * (2.0 * a - 5.0 * b + 4.0 * c - d + t * (3.0 * (b - c) + d - a)))
+  curve.clamp(-2_147_483_648.0, 2_147_483_647.0)
+}
+
+fn sample_at(mix: [i32], frame: Int) -> F64 {
+  if frame < 0 { 0.0 } else { F64(mix[frame]) }
+}
+
+fn whole(delay: F64) -> Int { delay.floor().to_int() else panic("a delay is finite") }
