@@ -17,9 +17,9 @@ pub fn steady(history: [i32], delay: Delay, edit out: [i32]) {
 
   window = window_at(history, delay, out.size)
   if fraction(delay) == 0 {
-    out.copy_from(window[2..2 + out.size])
+    out.copy_from(window.newer)
   } else {
-    filter(window, weights_at(fraction(delay)), edit out)
+    filter(window, fraction(delay), edit out)
   }
 }
 
@@ -51,27 +51,59 @@ pub fn crossfade(history: [i32], fade: Fade, to: Delay, edit out: [i32]) {
   blend(incoming[..out.size], fade, edit out)
 }
 
-// The samples that some frames read at one delay. Frame k lies between items k + 2 and k + 1.
-fn window_at(history: [i32], delay: Delay, frames: Size) -> [i32] {
+// The four samples around a tap, for each of some frames. They're one run of samples at four
+// offsets, but as separate slices they compile to plain vector loads.
+data Window { oldest: [i32], older: [i32], newer: [i32], newest: [i32] }
+  where oldest.size == older.size == newer.size == newest.size
+
+fn window_at(history: [i32], delay: Delay, frames: Size) -> Window {
   require frames + reach(delay) <= history.size
-  claim result.size == frames + 3
+  claim result.newer.size == frames
 
   start = history.size - frames - reach(delay)
-  history[start..start + frames + 3]
-}
-
-simd fn filter(window: [i32], weights: Weights, edit out: [i32]) {
-  require window.size == out.size + 3
-
-  for k in 0..out.size { out[k] = interpolate(window, k, weights) }
-}
-
-simd fn sweep(window: [i32], first: Fraction, step: Int, edit out: [i32]) {
-  require window.size == out.size + 3
-
-  for k in 0..out.size {
-    out[k] = interpolate(window, k, weights_at(first + k * step))
+  Window {
+    oldest: history[start..start + frames],
+    older: history[start + 1..start + 1 + frames],
+    newer: history[start + 2..start + 2 + frames],
+    newest: history[start + 3..start + 3 + frames],
   }
+}
+
+simd fn filter(window: Window, t: Fraction, edit out: [i32]) {
+  require window.newer.size == out.size
+
+  for k in 0..out.size { out[k] = interpolate(window, k, u32(t)) }
+}
+
+simd fn sweep(window: Window, first: Fraction, step: Int, edit out: [i32]) {
+  require window.newer.size == out.size
+
+  // A fraction is the low bits of a delay, so it can be followed in 32-bit lanes.
+  var low_bits = u32(first)
+  for k in 0..out.size {
+    out[k] = interpolate(window, k, low_bits & (one_sample - 1))
+    low_bits = low_bits +% u32.wrap(step)
+  }
+}
+
+// The Catmull-Rom cubic through four samples, at a fraction t of the way from the newer to the
+// older.
+inline fn interpolate(window: Window, at: Size, t: u32) -> i32 {
+  require at < window.newer.size and t < one_sample
+
+  linear = i32(t)
+  square = i32((u64(t) * u64(t)) >> fraction_bits)
+  cube = i32((u64(u32(square)) * u64(t)) >> fraction_bits)
+
+  // These weights are twice the usual ones, and add up to exactly two however the powers round.
+  sum = Int(window.oldest[at]) * Int(cube - square)
+    + Int(window.older[at]) * Int(linear + 4 * square - 3 * cube)
+    + Int(window.newer[at]) * Int(2 * one_sample - 5 * square + 3 * cube)
+    + Int(window.newest[at]) * Int(2 * square - linear - cube)
+
+  // The curve between two loud samples can pass full scale, and there it has to clip.
+  rounded = (sum + one_sample) >> (fraction_bits + 1)
+  i32(rounded.clamp(i32.min_value(), i32.max_value()))
 }
 
 const gain_bits = 30
@@ -79,44 +111,19 @@ const gain_bits = 30
 simd fn blend(incoming: [i32], fade: Fade, edit out: [i32]) {
   require incoming.size == out.size and fade.done + out.size <= fade.length
 
-  // The slope has twice a gain's bits, so that its rounding doesn't add up over a long fade.
-  slope = (1 << (2 * gain_bits)) / (fade.length + 1)
+  // The slope has as many more bits than a gain as fit in 32, so that its rounding doesn't add up
+  // over a long fade.
+  extra_bits = fade.length.bit_width()
+  slope = u32((1 << (gain_bits + extra_bits)) / (fade.length + 1))
   for k in 0..out.size {
-    gain = ((fade.done + k + 1) * slope) >> gain_bits
-    sum = Int(out[k]) * ((1 << gain_bits) - gain) + Int(incoming[k]) * gain
-    out[k] = i32((sum + (1 << (gain_bits - 1))) >> gain_bits)
+    gain = i32((u64(u32(fade.done + k + 1)) * u64(slope)) >> extra_bits)
+    out[k] = i32(between(out[k], incoming[k], gain))
   }
 }
 
-const weight_bits = fraction_bits + 1
+inline fn between(from: i32, to: i32, gain: i32) -> Int {
+  require 0 <= gain <= 1 << gain_bits
+  claim min(from, to) <= result <= max(from, to)
 
-type Weight = i32 where -(1 << weight_bits) <= it <= 1 << weight_bits
-
-// The shares of the four samples around a tap, in units of 2^-29.
-data Weights { oldest: Weight, older: Weight, newer: Weight, newest: Weight }
-
-// The Catmull-Rom cubic, at a fraction t of the way from the newer sample to the older one. The
-// weights have one more bit than t has, which stands for the usual formula's division by two.
-inline fn weights_at(t: Fraction) -> Weights {
-  square = (t * t) >> fraction_bits
-  cube = (square * t) >> fraction_bits
-  Weights {
-    oldest: i32(cube - square),
-    older: i32(t + 4 * square - 3 * cube),
-    newer: i32(2 * one_sample - 5 * square + 3 * cube),
-    newest: i32(2 * square - t - cube),
-  }
-}
-
-inline fn interpolate(window: [i32], at: Size, weights: Weights) -> i32 {
-  require at + 3 < window.size
-
-  sum = Int(window[at]) * Int(weights.oldest)
-    + Int(window[at + 1]) * Int(weights.older)
-    + Int(window[at + 2]) * Int(weights.newer)
-    + Int(window[at + 3]) * Int(weights.newest)
-  rounded = (sum + (1 << (weight_bits - 1))) >> weight_bits
-
-  // The curve between two loud samples can pass full scale, and there it has to clip.
-  i32(rounded.clamp(i32.min_value(), i32.max_value()))
+  Int(from) + (((Int(to) - Int(from)) * Int(gain) + (1 << (gain_bits - 1))) >> gain_bits)
 }
