@@ -56,6 +56,9 @@ fn Tap.is_far(self, limits: Limits) -> Bool { (@target - @delay).abs() > limits.
 // A correction that's already waiting keeps its deadline if that's sooner. Otherwise a thermometer
 // that reports every second would put it off forever.
 pub fn Tap.aim(edit self, target: Delay, deadline: Countdown, limits: Limits) {
+  claim @target == target and @delay == old @delay and @fade == old @fade
+  claim @due_in == if (old self).is_large(limits) { min(old @due_in, deadline) } else { deadline }
+
   @due_in = if @is_far(limits) { min(@due_in, deadline) } else { deadline }
   @target = target
 }
@@ -64,6 +67,47 @@ pub fn Tap.aim(edit self, target: Delay, deadline: Countdown, limits: Limits) {
 // `quiet_runs` ends with the first of those frames.
 pub fn Tap.advance(edit self, frames: Size, limits: Limits, quiet_runs: [i32]) -> Stretch {
   require frames > 0
+  spec before = old self
+  spec is_free = before.fade is none
+  spec may_jump = before.due_in == 0 or before.is_quiet(limits.fade_length, quiet_runs)
+
+  claim 1 <= result.frames() <= frames
+  claim @target == before.target and @due_in == max(before.due_in - result.frames(), 0)
+
+  // A tap never moves away from its target, or past it.
+  claim min(before.delay, @target) <= @delay <= max(before.delay, @target)
+
+  // What's played takes up where the tap was, and leaves off where it now is.
+  claim match result {
+    :steady(_, delay) => delay == before.delay and delay == @delay and is_free and @fade is none
+    :glide(steps, from, step) =>
+      from == before.delay and from + steps * step == @delay and is_free and @fade is none
+    :crossfade(played, fade, to) => to == @delay
+      and fade.done + played <= fade.length
+      and (if @fade is some(rest) {
+        rest.from == fade.from and rest.length == fade.length and rest.done == fade.done + played
+      } else {
+        fade.done + played == fade.length
+      })
+      and (if is_free {
+        fade == Fade { from: before.delay, done: 0, length: limits.fade_length } and to == @target
+      } else {
+        before.fade == fade and to == before.delay
+      })
+  }
+
+  // Small corrections glide, and no others do. No step is over the limit.
+  claim (result is :glide(..))
+    == (is_free and before.delay != @target and not before.is_large(limits))
+  claim if result is :glide(_, _, step) { 0 < step.abs() <= limits.glide_step }
+
+  // A crossfade begins just when a large correction is due or finds quiet, and no wait runs past
+  // the deadline.
+  claim if is_free {
+    (result is :crossfade(..)) == (before.is_large(limits) and may_jump)
+  }
+
+  claim if result is :steady(waited, _) and before.is_large(limits) { waited <= before.due_in }
 
   stretch: Stretch = if @fade is some(fade) {
     @continue_fade(frames, fade)
@@ -124,4 +168,19 @@ fn Tap.continue_fade(edit self, frames: Size, fade: Fade) -> Stretch {
   done = fade.done + played
   @fade = if done < fade.length { Fade { ..fade, done } } else { none }
   :crossfade(played, fade, @delay)
+}
+
+// The claims above are written in these terms.
+
+spec fn Tap.is_large(self, limits: Limits) -> Bool {
+  not -limits.largest_glide <= @target - @delay <= limits.largest_glide
+}
+
+// A fade that began now would read from `first` to `last`. If that runs past the present, the
+// passage is taken from as much earlier.
+spec fn Tap.is_quiet(self, fade_length: FadeLength, quiet_runs: [i32]) -> Bool {
+  now = quiet_runs.size - 1
+  first = now - max(@delay, @target) / one_sample - 2
+  last = now + fade_length - min(@delay, @target) / one_sample
+  quiet_runs.get(min(last, now)) is some(run) and run >= last - first + 1
 }
