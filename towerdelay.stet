@@ -5,6 +5,9 @@
 
 pub module
 
+// A panic would silence the show. This also proves that every read is inside the ring.
+must not panic
+
 import ./core/air
 import ./core/delay { Delay, from_duration, from_samples, max_samples, one_sample, to_samples }
 import ./core/playback { chunk_frames, reach }
@@ -64,28 +67,31 @@ pub const default_deadline = 30s
 
 pub type DelayLine {
   sample_rate: Int,
-  longest: Delay,
   limits: Limits,
   sound: Ring,
   quiet: QuietRuns,
   taps: List<Tap>,
 }
+  claim @sample_rate > 0
+  claim @sound.capacity == reach(@limits.longest) + chunk_frames
+  claim @quiet.recent().size == @sound.capacity
+  claim every tap in @taps { tap.stays_within(@limits.longest) }
 
 // Makes a line with a tap for each delay, in samples.
 pub fn DelayLine.new(delays: [F64], settings: Settings = Settings {}) -> DelayLine fails Problem {
   if settings.sample_rate < 1 { fail :bad_setting(:sample_rate) }
-  longest: Delay = settings.length_of(settings.longest_delay, :longest_delay) * one_sample
   limits = settings.limits()
   if settings.quiet_level < 0 { fail :bad_setting(:quiet_level) }
 
   var placed = List<Tap>()
-  for tap, samples in delays { placed.push(Tap(checked_delay(tap, samples, longest))) }
+  for tap, samples in delays {
+    placed.push(Tap(checked_delay(tap, samples, limits.longest)))
+  }
 
   // With a chunk to spare, writing one never overwrites what the longest tap is about to read.
-  capacity = reach(longest) + chunk_frames
+  capacity = reach(limits.longest) + chunk_frames
   DelayLine {
     sample_rate: settings.sample_rate,
-    longest,
     limits,
     sound: Ring(capacity, 0),
     quiet: QuietRuns(capacity, settings.quiet_level),
@@ -136,8 +142,10 @@ pub fn DelayLine.motion(self, tap: Size) -> Motion {
 pub fn DelayLine.move(edit self, tap: Size, samples: F64, deadline: Duration = default_deadline)
     fails Problem {
   require tap < @tap_count()
+  claim never allocates
+  claim never frees
 
-  target = checked_delay(tap, samples, @longest)
+  target = checked_delay(tap, samples, @limits.longest)
   @taps[tap].aim(target, frames_until(deadline, @sample_rate), @limits)
 }
 
@@ -150,10 +158,12 @@ pub fn DelayLine.align(
   deadline: Duration = default_deadline,
 ) fails Problem {
   require towers.size == @tap_count()
+  claim never allocates
+  claim never frees
 
   speed = air.speed_of_sound(celsius) else fail :bad_temperature
   for tap, tower in towers {
-    _ = checked_delay(tap, tower.samples_late(tap, speed, @sample_rate), @longest)
+    _ = checked_delay(tap, tower.samples_late(tap, speed, @sample_rate), @limits.longest)
   }
 
   for tap, tower in towers {
@@ -165,6 +175,9 @@ pub fn DelayLine.align(
 // `out`. A tap plays silence until the start of the mix reaches it.
 pub fn DelayLine.process(edit self, mix: [i32], edit out: [i32]) {
   require out.size == @tap_count() * mix.size
+  claim never allocates
+  claim never frees
+  claim terminates
 
   for start in 0..mix.size by chunk_frames {
     end = min(start + chunk_frames, mix.size)
@@ -180,8 +193,16 @@ pub fn DelayLine.process(edit self, mix: [i32], edit out: [i32]) {
 
 // Plays one tap's part of the chunk that has just been written to the end of `sound`.
 fn play(edit tap: Tap, limits: Limits, sound: [i32], quiet_runs: [i32], edit out: [i32]) {
+  require out.size <= chunk_frames
+  require sound.size == quiet_runs.size == reach(limits.longest) + chunk_frames
+  proved require tap.stays_within(limits.longest)
+  claim tap.stays_within(limits.longest)
+
   var done: Size = 0
   while done < out.size {
+    invariant tap.stays_within(limits.longest)
+    decreases out.size - done
+
     left = out.size - done
     stretch = tap.advance(left, limits, quiet_runs[..quiet_runs.size - left + 1])
     end = done + stretch.frames()
@@ -215,14 +236,19 @@ fn frames_in(duration: Duration, sample_rate: Int) -> Int? {
 
 // A deadline that has passed is due at once, and one that's too far off to count never comes.
 fn frames_until(deadline: Duration, sample_rate: Int) -> Countdown {
+  require sample_rate > 0
+
   if deadline <= 0s { 0 } else { frames_in(deadline, sample_rate) else Int.max_value() }
 }
 
 fn Settings.limits(self) -> Limits fails Problem {
+  longest = @length_of(@longest_delay, :longest_delay) * one_sample
+
   // At a million, a tap that's gliding back would stop the sound.
   if not 0 < @glide_ppm < 1_000_000 { fail :bad_setting(:glide_ppm) }
   largest_glide = from_duration(@largest_glide, @sample_rate) else fail :bad_setting(:largest_glide)
   Limits {
+    longest,
     glide_step: @glide_ppm * one_sample / 1_000_000,
     largest_glide,
     fade_length: @length_of(@crossfade, :crossfade),

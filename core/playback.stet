@@ -2,7 +2,7 @@
 //
 // Each takes a `history` whose last sample arrived in the same frame as the last sample of `out`.
 // So sound that is unwritten or overwritten is out of the slice's bounds.
-import ./delay { Delay, Fraction, fraction, fraction_bits, one_sample, whole_samples }
+import ./delay { Delay, Fraction, fraction, fraction_bits, max_samples, one_sample, whole_samples }
 import ./tap { Fade }
 
 // The most frames that are played at a time.
@@ -25,7 +25,10 @@ pub fn steady(history: [i32], delay: Delay, edit out: [i32]) {
 
 // Plays the sound at a delay that changes by `step` ticks before each frame.
 pub fn glide(history: [i32], from: Delay, step: Int, edit out: [i32]) {
-  require step != 0
+  spec to = from + out.size * step
+  require step != 0 and -one_sample < step < one_sample and out.size <= chunk_frames
+  proved require one_sample <= to <= max_samples * one_sample
+  proved require out.size + reach(max(from, to)) <= history.size
 
   // Each pass plays the frames in which the tap stays between the same two samples.
   var done: Size = 0
@@ -44,6 +47,7 @@ pub fn glide(history: [i32], from: Delay, step: Int, edit out: [i32]) {
 // louder than the louder side.
 pub fn crossfade(history: [i32], fade: Fade, to: Delay, edit out: [i32]) {
   require out.size <= chunk_frames and fade.done + out.size <= fade.length
+  require out.size + reach(max(fade.from, to)) <= history.size
 
   var incoming = [i32(0); chunk_frames]
   steady(history, to, edit incoming[..out.size])

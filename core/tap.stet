@@ -7,6 +7,9 @@ pub type Countdown = Int where 0 <= it
 
 // The rules that all of a line's taps move by.
 pub data Limits {
+  // The longest delay that the ring has room for.
+  longest: Delay,
+
   // The most that a delay changes in one frame of a glide, in ticks.
   glide_step: GlideStep,
 
@@ -66,7 +69,7 @@ pub fn Tap.aim(edit self, target: Delay, deadline: Countdown, limits: Limits) {
 // Moves the tap on by at least one frame and at most `frames`, and says what it plays in them.
 // `quiet_runs` ends with the first of those frames.
 pub fn Tap.advance(edit self, frames: Size, limits: Limits, quiet_runs: [i32]) -> Stretch {
-  require frames > 0
+  require frames > 0 and whole_samples(@delay) <= quiet_runs.size
   spec before = old self
   spec is_free = before.fade is none
   spec may_jump = before.due_in == 0 or before.is_quiet(limits.fade_length, quiet_runs)
@@ -133,6 +136,8 @@ pub fn Tap.advance(edit self, frames: Size, limits: Limits, quiet_runs: [i32]) -
 // some time ago. Returns how many frames that passage lacks, which is the least it could take to
 // get there.
 fn Tap.frames_short_of_quiet(self, fade_length: FadeLength, quiet_runs: [i32]) -> Int {
+  require whole_samples(@delay) <= quiet_runs.size
+
   nearer = whole_samples(min(@delay, @target))
   farther = whole_samples(max(@delay, @target))
 
@@ -171,6 +176,10 @@ fn Tap.continue_fade(edit self, frames: Size, fade: Fade) -> Stretch {
 }
 
 // The claims above are written in these terms.
+
+pub spec fn Tap.stays_within(self, longest: Delay) -> Bool {
+  @delay <= longest and @target <= longest and if @fade is some(fade) { fade.from <= longest }
+}
 
 spec fn Tap.is_large(self, limits: Limits) -> Bool {
   not -limits.largest_glide <= @target - @delay <= limits.largest_glide
