@@ -179,15 +179,77 @@ pub fn DelayLine.process(edit self, mix: [i32], edit out: [i32]) {
   claim never frees
   claim terminates
 
-  for start in 0..mix.size by chunk_frames {
-    end = min(start + chunk_frames, mix.size)
-    @sound.write(mix[start..end])
-    @quiet.listen(mix[start..end])
-    for index in 0..@taps.size {
-      channel = index * mix.size
-      edit part = out[channel + start..channel + end]
-      play(edit @taps[index], @limits, @sound.recent(), @quiet.recent(), edit part)
+  // The ring moves on by just this block.
+  spec heard = (old self).sound.recent() + mix
+  spec capacity = old @sound.capacity
+  claim @sound.recent() == heard[mix.size..]
+
+  claim @taps.size == old @taps.size
+  claim every index, before in old @taps {
+    is_exact(before, @taps[index], channel(out, index, mix.size), heard)
+  }
+
+  var start: Size = 0
+  while start < mix.size {
+    invariant start <= mix.size and @limits == old @limits
+    invariant @sound.recent() == heard[start..start + capacity]
+    invariant @taps.size == old @taps.size
+    invariant every index, before in old @taps {
+      is_exact(
+        before,
+        @taps[index],
+        channel(out, index, mix.size)[..start],
+        heard[..capacity + start],
+      )
     }
+
+    end = min(start + chunk_frames, mix.size)
+    @process_chunk(mix[start..end], start, mix.size, edit out)
+    start = end
+  }
+}
+
+// Plays the chunk that begins at frame `start` of a block.
+fn DelayLine.process_chunk(
+  edit self,
+  chunk: [i32],
+  start: Size,
+  block_size: Size,
+  edit out: [i32],
+) {
+  require chunk.size <= chunk_frames and start + chunk.size <= block_size
+  proved require out.size == @taps.size * block_size
+  spec heard = (old self).sound.recent()[chunk.size..] + chunk
+  spec end = start + chunk.size
+  claim @sound.recent() == heard and @taps.size == old @taps.size
+  claim every index in 0..@taps.size {
+    every k in 0..start {
+      out[index * block_size + k] == (old out)[index * block_size + k]
+    }
+  }
+
+  claim every index, before in old @taps {
+    is_exact(before, @taps[index], channel(out, index, block_size)[start..end], heard)
+  }
+
+  @sound.write(chunk)
+  @quiet.listen(chunk)
+  for current in 0..@taps.size {
+    invariant @taps.size == old @taps.size
+    invariant every index in current..@taps.size { @taps[index] == (old @taps)[index] }
+    invariant every index in 0..@taps.size {
+      every k in 0..start {
+        out[index * block_size + k] == (old out)[index * block_size + k]
+      }
+    }
+
+    invariant every index, before in (old @taps)[..current] {
+      is_exact(before, @taps[index], channel(out, index, block_size)[start..end], heard)
+    }
+
+    at = current * block_size + start
+    edit part = out[at..at + chunk.size]
+    play(edit @taps[current], @limits, @sound.recent(), @quiet.recent(), edit part)
   }
 }
 
@@ -197,10 +259,12 @@ fn play(edit tap: Tap, limits: Limits, sound: [i32], quiet_runs: [i32], edit out
   require sound.size == quiet_runs.size == reach(limits.longest) + chunk_frames
   proved require tap.stays_within(limits.longest)
   claim tap.stays_within(limits.longest)
+  claim is_exact(old tap, tap, out, sound)
 
   var done: Size = 0
   while done < out.size {
     invariant tap.stays_within(limits.longest)
+    invariant is_exact(old tap, tap, out[..done], sound[..sound.size - out.size + done])
     decreases out.size - done
 
     left = out.size - done
@@ -260,4 +324,21 @@ fn Settings.length_of(self, duration: Duration, setting: Setting) -> Size fails 
   frames = frames_in(duration, @sample_rate) else fail :bad_setting(setting)
   if not 1 <= frames <= max_samples { fail :bad_setting(setting) }
   frames
+}
+
+// If a tap was steady at a whole-sample delay, then it still is, and it played the sound exactly,
+// that many samples late. `played` and `sound` end in the same frame.
+spec fn is_exact(before: Tap, after: Tap, played: [i32], sound: [i32]) -> Bool {
+  first = sound.size - played.size - before.delay / one_sample
+  if before.rests_on_a_sample() {
+    after.rests_on_a_sample()
+      and after.delay == before.delay
+      and first >= 0
+      and every k in 0..played.size { played[k] == sound[first + k] }
+  }
+}
+
+// One tap's part of the output.
+spec fn channel(out: [i32], tap: Int, block_size: Int) -> [i32] {
+  out[tap * block_size..tap * block_size + block_size]
 }

@@ -177,6 +177,10 @@ fn Tap.continue_fade(edit self, frames: Size, fade: Fade) -> Stretch {
 
 // The claims above are written in these terms.
 
+pub spec fn Tap.rests_on_a_sample(self) -> Bool {
+  @delay == @target and @fade is none and @delay % one_sample == 0
+}
+
 pub spec fn Tap.stays_within(self, longest: Delay) -> Bool {
   @delay <= longest and @target <= longest and if @fade is some(fade) { fade.from <= longest }
 }
