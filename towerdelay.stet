@@ -79,12 +79,18 @@ pub type DelayLine {
 
 // Makes a line with a tap for each delay, in samples.
 pub fn DelayLine.new(delays: [F64], settings: Settings = Settings {}) -> DelayLine fails Problem {
+  // The line starts silent, with each tap steady where it was asked to be.
+  claim if succeeds { result.sound.recent().all(sample => sample == 0) }
+  claim if succeeds { are_placed(result.taps, delays) }
+
   if settings.sample_rate < 1 { fail :bad_setting(:sample_rate) }
   limits = settings.limits()
   if settings.quiet_level < 0 { fail :bad_setting(:quiet_level) }
 
   var placed = List<Tap>()
   for tap, samples in delays {
+    invariant are_placed(placed, delays[..tap])
+
     placed.push(Tap(checked_delay(tap, samples, limits.longest)))
   }
 
@@ -144,6 +150,15 @@ pub fn DelayLine.move(edit self, tap: Size, samples: F64, deadline: Duration = d
   require tap < @tap_count()
   claim never allocates
   claim never frees
+  claim succeeds == (from_samples(samples) is some(asked) and asked <= @limits.longest)
+  claim if succeeds {
+    @taps[tap].target == from_samples(samples)
+  } else {
+    identical(self, old self)
+  }
+
+  claim identical(self, DelayLine { ..old self, taps: @taps }) and @taps.size == old @taps.size
+  claim every other, before in old @taps { other == tap or @taps[other] == before }
 
   target = checked_delay(tap, samples, @limits.longest)
   @taps[tap].aim(target, frames_until(deadline, @sample_rate), @limits)
@@ -160,6 +175,7 @@ pub fn DelayLine.align(
   require towers.size == @tap_count()
   claim never allocates
   claim never frees
+  claim if fails { identical(self, old self) }
 
   speed = air.speed_of_sound(celsius) else fail :bad_temperature
   for tap, tower in towers {
@@ -335,6 +351,12 @@ spec fn is_exact(before: Tap, after: Tap, played: [i32], sound: [i32]) -> Bool {
       and after.delay == before.delay
       and first >= 0
       and every k in 0..played.size { played[k] == sound[first + k] }
+  }
+}
+
+spec fn are_placed(placed: [Tap], delays: [F64]) -> Bool {
+  placed.size == delays.size and every index, tap in placed {
+    tap.delay == from_samples(delays[index]) and tap.target == tap.delay and tap.fade is none
   }
 }
 
