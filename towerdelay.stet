@@ -207,9 +207,7 @@ pub fn DelayLine.process(edit self, mix: [i32], edit out: [i32]) {
 
   var start: Size = 0
   while start < mix.size {
-    invariant start <= mix.size and @limits == old @limits
     invariant @sound.recent() == heard[start..start + capacity]
-    invariant @taps.size == old @taps.size
     invariant every index, before in old @taps {
       is_exact(
         before,
@@ -251,14 +249,6 @@ fn DelayLine.process_chunk(
   @sound.write(chunk)
   @quiet.listen(chunk)
   for current in 0..@taps.size {
-    invariant @taps.size == old @taps.size
-    invariant every index in current..@taps.size { @taps[index] == (old @taps)[index] }
-    invariant every index in 0..@taps.size {
-      every k in 0..start {
-        out[index * block_size + k] == (old out)[index * block_size + k]
-      }
-    }
-
     invariant every index, before in (old @taps)[..current] {
       is_exact(before, @taps[index], channel(out, index, block_size)[start..end], heard)
     }
