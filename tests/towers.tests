@@ -1,4 +1,4 @@
-import towerdelay { DelayLine, Settings, Tower }
+import towerdelay { DelayLine, Problem, Settings, Tower }
 import ./helpers { play, silence }
 
 const towers = [Tower { meters: 50.0 }, Tower { meters: 200.0, offset: 10ms }]
@@ -65,4 +65,17 @@ test "a tower that can't be placed is refused" {
     [Tower { meters: each(1.0, 1e6, F64.infinity()), offset: -5ms }],
     30.0,
   ) fails :delay_out_of_range(0)
+}
+
+test "a line isn't made from a bad reading" {
+  expect DelayLine.for_towers(towers, celsius: 86.0) fails :bad_temperature
+}
+
+test "a problem says what to mend" {
+  expect "{Problem.bad_setting(:glide_ppm)}" == "the setting glide_ppm is out of range"
+  expect "{Problem.bad_temperature}"
+    == "the air temperature has to be from -90 to 60 degrees Celsius"
+  expect "{Problem.bad_distance(2)}" == "the distance for tap 2 is negative, or isn't a number"
+  expect "{Problem.delay_out_of_range(3)}"
+    == "tap 3 needs a delay between one sample and longest_delay"
 }

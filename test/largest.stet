@@ -1,0 +1,52 @@
+// Runs the package at its limits, and at the size of a large festival.
+import towerdelay { DelayLine, Settings, Tower }
+
+const block_frames = 4096
+
+// Loud noise that can be worked out again for any frame.
+fn noise_at(frame: Int) -> i32 {
+  if frame < 0 { 0 } else { i32.wrap((u64(frame) *% 0x9e37_79b9_7f4a_7c15) >> 32) }
+}
+
+// The ring and the crossfade are both 2^24 samples long, which is 256 s at this rate.
+fn longest_ring() {
+  longest = 1 << 24
+  settings = Settings { sample_rate: 65_536, longest_delay: 256s, crossfade: 256s }
+  var line = DelayLine([F64(longest), 1.0], settings)
+  var mix = [i32(0); block_frames], out = [i32(0); 2 * block_frames]
+  for start in 0..longest + 100 * block_frames by block_frames {
+    if start == block_frames { line.move(1, F64(longest), deadline: 0s) }
+    for k in 0..block_frames { mix[k] = noise_at(start + k) }
+    line.process(mix, edit out)
+    for k in 0..block_frames {
+      if out[k] != noise_at(start + k - longest) { panic("the longest tap isn't exact") }
+    }
+
+    has_arrived = out[..block_frames] == out[block_frames..]
+    if has_arrived != (start > longest) { panic("the longest crossfade ended at the wrong time") }
+  }
+}
+
+// The band never pauses, so each large correction has to be made at its deadline.
+fn sixty_four_towers() {
+  towers = List.filled_by(64, tap => Tower { meters: 10.0 * F64(tap + 1) })
+  var line = DelayLine.for_towers(towers, celsius: 32.0)
+  mix = List.filled_by(block_frames, noise_at)
+  var out = List.filled(towers.size * block_frames, i32(0))
+  for _ in 0..(10 * 48_000).ceil_div(block_frames) {
+    line.align(towers, celsius: 22.0, deadline: 9s)
+    line.process(mix, edit out)
+  }
+
+  cooled = DelayLine.for_towers(towers, celsius: 22.0)
+  for tap in 0..towers.size {
+    if line.motion(tap) != :steady or line.delay(tap) != cooled.delay(tap) {
+      panic("a tower is still out of time")
+    }
+  }
+}
+
+fn main() {
+  longest_ring()
+  sixty_four_towers()
+}
