@@ -12,3 +12,14 @@
 4. A large correction waits for a quiet passage or for its deadline, and never waits longer.
 5. Each tower's delay is the time that sound takes to reach it through tonight's air.
 6. Once the line is made, nothing allocates, however many towers there are.
+
+## Other rules
+- Quiet is judged on the sound that the tower is about to play, and not on what the stage is playing now. One quiet passage has to cover the crossfade at both delays and everything between them, so a longer jump needs a longer passage.
+- A tower whose delay is shorter than the crossfade can't see its whole fade ahead. It goes by the newest sound instead, so the band may come back in during its fade.
+- The silence before the first sample counts as written, and as quiet.
+- A correction is measured from where the tap is now, or from where its crossfade will leave it. A tap that's waiting stays where it is.
+- A deadline is counted in frames processed, and not by the clock. Lengths of time are rounded down to whole frames, except for `largest_glide` and a tower's `offset`.
+- A new large correction keeps the deadline of one that's already waiting, if that's sooner. A small one ends the wait. A deadline of zero or less is due at once.
+- A crossfade is linear, and is never cut short. A correction that falls due during one begins as it ends.
+- A temperature below -90 °C or above 60 °C is refused, as a broken sensor's.
+- A peak between two samples that would pass full scale is clipped.
