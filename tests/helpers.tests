@@ -29,3 +29,13 @@ pub fn delayed(mix: [i32], samples: Size) -> List<i32> { copy (silence(samples) 
 
 // A signal that rises by 1,000 in each frame, so that a tap's output shows where the tap is.
 pub fn ramp(frames: Size) -> List<i32> { List.filled_by(frames, frame => i32(1000 * frame)) }
+
+// Plays the same sample over and over, and drops what the taps play.
+pub fn hold(edit line: DelayLine, level: i32, frames: Size) {
+  block = List.filled(4096, level)
+  var out = List.filled(line.tap_count() * block.size, i32(0))
+  for start in 0..frames by block.size {
+    size = min(block.size, frames - start)
+    line.process(block[..size], edit out[..line.tap_count() * size])
+  }
+}
