@@ -1,0 +1,34 @@
+import towerdelay { DelayLine, Settings, Tower }
+import ./helpers { hold }
+
+const loud = i32.max_value()
+
+// Checks that every tap waits for just this many frames of loud music.
+fn expect_wait(edit line: DelayLine, frames: Size) {
+  hold(edit line, loud, frames)
+  for tap in 0..line.tap_count() { expect line.motion(tap) == :waiting }
+  hold(edit line, loud, 1)
+  for tap in 0..line.tap_count() { expect line.motion(tap) == :crossfading }
+}
+
+test "a deadline is counted at the line's own sample rate, and rounded down" {
+  (sample_rate, frames) =
+    each((8000, 2000), (44_100, 11_027), (48_000, 12_002), (96_000, 24_005), (384_000, 96_023))
+
+  var line = DelayLine([100.0], Settings { sample_rate })
+  hold(edit line, loud, 5000)
+  line.move(0, 4000.0, deadline: 250_060us)
+  expect_wait(edit line, frames)
+}
+
+test "align gives each of 64 towers its own delay, and the stated deadline" {
+  towers = List.filled_by(64, tap => Tower { meters: 100.0 + F64(tap), offset: tap * 100us })
+  settings = Settings { sample_rate: 96_000 }
+  var line = DelayLine.for_towers(towers, celsius: 32.0, settings)
+  hold(edit line, loud, 96_000)
+  line.align(towers, celsius: 20.0, deadline: 100ms)
+  expect_wait(edit line, 9600)
+
+  cooled = DelayLine.for_towers(towers, celsius: 20.0, settings)
+  for tap in 0..towers.size { expect line.delay(tap) == cooled.delay(tap) }
+}
