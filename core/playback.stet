@@ -4,6 +4,7 @@
 // So sound that is unwritten or overwritten is out of the slice's bounds.
 import ./delay { Delay, Fraction, fraction, fraction_bits, max_samples, one_sample, whole_samples }
 import ./tap { Fade }
+import ../rules/sound { faded, gain_at }
 
 // The most frames that are played at a time.
 pub const chunk_frames = 256
@@ -119,13 +120,26 @@ const gain_bits = 30
 
 simd fn blend(incoming: [i32], fade: Fade, edit out: [i32]) {
   require incoming.size == out.size and fade.done + out.size <= fade.length
+  claim every k in 0..out.size {
+    out[k] == faded((old out)[k], incoming[k], fade.done + k + 1, fade.length)
+  }
 
   // The slope has as many more bits than a gain as fit in 32, so that its rounding doesn't add up
   // over a long fade.
   extra_bits = fade.length.bit_width()
   slope = u32((1 << (gain_bits + extra_bits)) / (fade.length + 1))
   for k in 0..out.size {
+    invariant every j in 0..k {
+      out[j] == faded((old out)[j], incoming[j], fade.done + j + 1, fade.length)
+    }
+
     gain = i32((u64(u32(fade.done + k + 1)) * u64(slope)) >> extra_bits)
+    prove gain == gain_at(fade.done + k + 1, fade.length) by {
+      unfold gain_at(fade.done + k + 1, fade.length)
+    }
+
+    prove between(out[k], incoming[k], gain)
+      == faded(out[k], incoming[k], fade.done + k + 1, fade.length)
     out[k] = i32(between(out[k], incoming[k], gain))
   }
 }

@@ -39,3 +39,12 @@ test "a 1 kHz tone at 48 kHz is within -80 dB of the true delayed tone" (t: Frac
     expect (F64(sample) - ideal).abs() < 2e9 / 1e4
   }
 }
+
+test "a crossfade of any length is a straight line to its last frame" {
+  length = each(1, 2, 511, 512, 2400, 4800, 96_000, (1 << 20) + 1, max_samples - 1, max_samples)
+  done = each(0, length / 3, length / 2, length - 1)
+  var out = [i32.min_value()]
+  blend([i32.max_value()], Fade { from: one_sample, done, length }, edit out)
+  share = F64(done + 1) / F64(length + 1)
+  expect (F64(out[0]) - (-2_147_483_648.0 + share * 4_294_967_295.0)).abs() <= 9.0
+}
