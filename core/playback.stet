@@ -4,7 +4,7 @@
 // So sound that is unwritten or overwritten is out of the slice's bounds.
 import ./delay { Delay, Fraction, fraction, fraction_bits, max_samples, one_sample, whole_samples }
 import ./tap { Fade }
-import ../rules/sound { faded, gain_at }
+import ../rules/sound { curve, faded, gain_at, sound_at }
 
 // The most frames that are played at a time.
 pub const chunk_frames = 256
@@ -21,6 +21,10 @@ pub fn steady(history: [i32], delay: Delay, edit out: [i32]) {
     }
   }
 
+  claim every k in 0..out.size {
+    out[k] == sound_at(history, history.size - out.size + k, delay)
+  }
+
   window = window_at(history, delay, out.size)
   if fraction(delay) == 0 {
     out.copy_from(window.newer)
@@ -35,10 +39,18 @@ pub fn glide(history: [i32], from: Delay, step: Int, edit out: [i32]) {
   require step != 0 and -one_sample < step < one_sample and out.size <= chunk_frames
   proved require one_sample <= to <= max_samples * one_sample
   proved require out.size + reach(max(from, to)) <= history.size
+  spec first = history.size - out.size
+  claim every k in 0..out.size {
+    out[k] == sound_at(history, first + k, from + (k + 1) * step)
+  }
 
   // Each pass plays the frames in which the tap stays between the same two samples.
   var done: Size = 0
   while done < out.size {
+    invariant every k in 0..done {
+      out[k] == sound_at(history, first + k, from + (k + 1) * step)
+    }
+
     delay: Delay = from + (done + 1) * step
     room = if step > 0 { one_sample - 1 - fraction(delay) } else { fraction(delay) }
     frames = min(1 + room / step.abs(), out.size - done)
@@ -54,6 +66,15 @@ pub fn glide(history: [i32], from: Delay, step: Int, edit out: [i32]) {
 pub fn crossfade(history: [i32], fade: Fade, to: Delay, edit out: [i32]) {
   require out.size <= chunk_frames and fade.done + out.size <= fade.length
   require out.size + reach(max(fade.from, to)) <= history.size
+  spec first = history.size - out.size
+  claim every k in 0..out.size {
+    out[k] == faded(
+      sound_at(history, first + k, fade.from),
+      sound_at(history, first + k, to),
+      fade.done + k + 1,
+      fade.length,
+    )
+  }
 
   var incoming = [i32(0); chunk_frames]
   steady(history, to, edit incoming[..out.size])
@@ -65,6 +86,12 @@ pub fn crossfade(history: [i32], fade: Fade, to: Delay, edit out: [i32]) {
 // offsets, but as separate slices they compile to plain vector loads.
 data Window { oldest: [i32], older: [i32], newer: [i32], newest: [i32] }
   where oldest.size == older.size == newer.size == newest.size
+
+spec fn Window.curve_at(self, k: Int, t: Int) -> Int {
+  require 0 <= k < @newer.size and 0 <= t < one_sample
+
+  curve(@newest[k], @newer[k], @older[k], @oldest[k], t)
+}
 
 fn window_at(history: [i32], delay: Delay, frames: Size) -> Window {
   require frames + reach(delay) <= history.size
@@ -81,16 +108,22 @@ fn window_at(history: [i32], delay: Delay, frames: Size) -> Window {
 
 simd fn filter(window: Window, t: Fraction, edit out: [i32]) {
   require window.newer.size == out.size
+  claim every k in 0..out.size { out[k] == window.curve_at(k, t) }
 
   for k in 0..out.size { out[k] = interpolate(window, k, u32(t)) }
 }
 
 simd fn sweep(window: Window, first: Fraction, step: Int, edit out: [i32]) {
   require window.newer.size == out.size
+  proved require every k in 0..out.size { 0 <= first + k * step < one_sample }
+  claim every k in 0..out.size { out[k] == window.curve_at(k, first + k * step) }
 
   // A fraction is the low bits of a delay, so it can be followed in 32-bit lanes.
   var low_bits = u32(first)
   for k in 0..out.size {
+    invariant k == out.size or low_bits == first + k * step
+    invariant every j in 0..k { out[j] == window.curve_at(j, first + j * step) }
+
     out[k] = interpolate(window, k, low_bits & (one_sample - 1))
     low_bits = low_bits +% u32.wrap(step)
   }
@@ -100,6 +133,7 @@ simd fn sweep(window: Window, first: Fraction, step: Int, edit out: [i32]) {
 // older.
 inline fn interpolate(window: Window, at: Size, t: u32) -> i32 {
   require at < window.newer.size and t < one_sample
+  claim result == window.curve_at(at, t)
 
   linear = i32(t)
   square = i32((u64(t) * u64(t)) >> fraction_bits)

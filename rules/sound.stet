@@ -1,5 +1,61 @@
 // What a tap should play in one frame. Only claims use this, and it shares no code with playback.
 
+// The ticks in a sample.
+const one = 1 << 28
+
+// The sound at a delay of some ticks, in the frame in which `mix[frame]` arrives.
+pub spec fn sound_at(mix: [i32], frame: Int, delay: Int) -> Int {
+  at = frame - delay.floor_div(one)
+  curve(
+    sample_at(mix, at + 1),
+    sample_at(mix, at),
+    sample_at(mix, at - 1),
+    sample_at(mix, at - 2),
+    delay.floor_mod(one),
+  )
+}
+
+// Before the mix begins, there's silence.
+pub spec fn sample_at(mix: [i32], frame: Int) -> Int {
+  if 0 <= frame < mix.size { mix[frame] } else { 0 }
+}
+
+// The point t ticks of the way from b to c, on a curve through four samples, in fixed point.
+pub spec fn curve(a: Int, b: Int, c: Int, d: Int, t: Int) -> Int {
+  opaque
+
+  require 0 <= t < one
+  claim is_sample(result)
+  claim if t == 0 and is_sample(b) { result == b }
+
+  // It's within 49 of the exact Catmull-Rom spline, clipped at full scale.
+  spec scale = 2 * one * one * one
+  claim if is_sample(a) and is_sample(b) and is_sample(c) and is_sample(d) {
+    (result * scale - clipped(spline(a, b, c, d, t), scale)).abs() <= 49 * scale
+  }
+
+  square = t * t / one
+  cube = square * t / one
+  sum = d * (cube - square)
+    + c * (t + 4 * square - 3 * cube)
+    + b * (2 * one - 5 * square + 3 * cube)
+    + a * (2 * square - t - cube)
+  proof sum_is_close(a, b, c, d, t, square, cube, sum)
+  clipped((sum + one).floor_div(2 * one), 1)
+}
+
+// The textbook formula at t / one, multiplied by 2 * one^3 so that nothing is rounded.
+spec fn spline(a: Int, b: Int, c: Int, d: Int, t: Int) -> Int {
+  2 * b * one * one * one
+    + (c - a) * t * one * one
+    + (2 * a - 5 * b + 4 * c - d) * t * t * one
+    + (3 * (b - c) + d - a) * t * t * t
+}
+
+spec fn clipped(value: Int, scale: Int) -> Int {
+  max(-(1 << 31) * scale, min(value, ((1 << 31) - 1) * scale))
+}
+
 // The `position`th frame of a crossfade that takes `length` frames.
 pub spec fn faded(from: Int, to: Int, position: Int, length: Int) -> Int {
   opaque
@@ -40,6 +96,50 @@ pub spec fn gain_at(position: Int, length: Int) -> Int {
 }
 
 pub spec fn is_sample(value: Int) -> Bool { -(1 << 31) <= value < 1 << 31 }
+
+proof fn sum_is_close(a: Int, b: Int, c: Int, d: Int, t: Int, square: Int, cube: Int, sum: Int) {
+  require 0 <= t < one and square == t * t / one and cube == square * t / one
+  require sum
+    == d * (cube - square)
+      + c * (t + 4 * square - 3 * cube)
+      + b * (2 * one - 5 * square + 3 * cube)
+      + a * (2 * square - t - cube)
+  claim if is_sample(a) and is_sample(b) and is_sample(c) and is_sample(d) {
+    (spline(a, b, c, d, t) - sum * one * one).abs() <= 96 * one * one * one
+  }
+
+  // What the two powers lose by rounding, which changes each sample's weight a little.
+  e2 = t * t * one - square * one * one
+  e3 = t * t * t - cube * one * one
+  prove 0 <= t * t - square * one < one
+  prove 0 <= (t * t - square * one) * t <= e2
+  prove e3 == (t * t - square * one) * t + (square * t - cube * one) * one
+  prove 0 <= e2 <= one * one and 0 <= e3 <= e2 + one * one
+  (wa, wb, wc, wd) = (2 * e2 - e3, 3 * e3 - 5 * e2, 4 * e2 - 3 * e3, e3 - e2)
+  prove spline(a, b, c, d, t) - sum * one * one == a * wa + b * wb + c * wc + d * wd
+  weighted_sum_is_bounded(a, b, c, d, wa, wb, wc, wd)
+}
+
+proof fn weighted_sum_is_bounded(
+  a: Int,
+  b: Int,
+  c: Int,
+  d: Int,
+  wa: Int,
+  wb: Int,
+  wc: Int,
+  wd: Int,
+) {
+  require wa.abs() + wb.abs() + wc.abs() + wd.abs() <= 12 * one * one
+  claim if is_sample(a) and is_sample(b) and is_sample(c) and is_sample(d) {
+    (a * wa + b * wb + c * wc + d * wd).abs() <= 96 * one * one * one
+  }
+
+  product_is_bounded(a, wa, 1 << 31, wa.abs())
+  product_is_bounded(b, wb, 1 << 31, wb.abs())
+  product_is_bounded(c, wc, 1 << 31, wc.abs())
+  product_is_bounded(d, wd, 1 << 31, wd.abs())
+}
 
 proof fn gain_is_close(position: Int, steps: Int, scale: Int, slope: Int, gain: Int) {
   require 0 < position < scale and steps > 0
