@@ -14,6 +14,7 @@ import ./core/playback { chunk_frames, reach }
 import ./core/quiet { QuietRuns }
 import ./core/ring { Ring }
 import ./core/tap as taps { Countdown, Limits, Tap }
+import ./rules/sound { holds_newest }
 
 pub data Settings {
   sample_rate: Int = 48_000,
@@ -71,7 +72,11 @@ pub type DelayLine {
   sound: Ring,
   quiet: QuietRuns,
   taps: List<Tap>,
+
+  // The whole mix so far. It isn't stored, but lets the claims speak of the show itself.
+  show: ProofOnly<List<i32>> = proof_only([]),
 }
+  claim holds_newest(@sound.recent(), @show) and @quiet.heard == @show
   claim @sample_rate > 0
   claim @sound.capacity == reach(@limits.longest) + chunk_frames
   claim @quiet.recent().size == @sound.capacity
@@ -80,7 +85,10 @@ pub type DelayLine {
 // Makes a line with a tap for each delay, in samples.
 pub fn DelayLine.new(delays: [F64], settings: Settings = Settings {}) -> DelayLine fails Problem {
   // The line starts silent, with each tap steady where it was asked to be.
-  claim if succeeds { result.sound.recent().all(sample => sample == 0) }
+  claim if succeeds {
+    result.sound.recent().all(sample => sample == 0) and result.show.size == 0
+  }
+
   claim if succeeds { are_placed(result.taps, delays) }
 
   if settings.sample_rate < 1 { fail :bad_setting(:sample_rate) }
@@ -198,7 +206,7 @@ pub fn DelayLine.process(edit self, mix: [i32], edit out: [i32]) {
   // The ring moves on by just this block.
   spec heard = (old self).sound.recent() + mix
   spec capacity = old @sound.capacity
-  claim @sound.recent() == heard[mix.size..]
+  claim @sound.recent() == heard[mix.size..] and @show == old @show + mix
 
   claim @taps.size == old @taps.size
   claim every index, before in old @taps {
@@ -208,6 +216,7 @@ pub fn DelayLine.process(edit self, mix: [i32], edit out: [i32]) {
   var start: Size = 0
   while start < mix.size {
     invariant @sound.recent() == heard[start..start + capacity]
+    invariant @show == old @show + mix[..start]
     invariant every index, before in old @taps {
       is_exact(
         before,
@@ -236,6 +245,7 @@ fn DelayLine.process_chunk(
   spec heard = (old self).sound.recent()[chunk.size..] + chunk
   spec end = start + chunk.size
   claim @sound.recent() == heard and @taps.size == old @taps.size
+  claim @show == old @show + chunk
   claim every index in 0..@taps.size {
     every k in 0..start {
       out[index * block_size + k] == (old out)[index * block_size + k]
@@ -248,6 +258,7 @@ fn DelayLine.process_chunk(
 
   @sound.write(chunk)
   @quiet.listen(chunk)
+  @show = proof_only(@show + chunk)
   for current in 0..@taps.size {
     invariant every index, before in (old @taps)[..current] {
       is_exact(before, @taps[index], channel(out, index, block_size)[start..end], heard)

@@ -1,33 +1,62 @@
 // Keeps track of the quiet passages in the mix.
 import ./playback { chunk_frames }
 import ./ring { Capacity, Ring }
+import ../rules/quiet { quiet_run, run_ignores_later_sound }
 
 // Counting stops here, far beyond the longest passage that a tap can ask for.
 const endless = i32.max_value()
 
 // For each frame in the sound's ring, `runs` has how many quiet frames in a row end there. So a tap
 // can judge a passage of any length by looking at one number.
-pub type QuietRuns { level: i32, runs: Ring } where runs.capacity >= chunk_frames
+pub type QuietRuns {
+  pub readonly level: i32,
+  runs: Ring,
+  pub readonly heard: ProofOnly<List<i32>> = proof_only([]),
+} where runs.capacity >= chunk_frames
+  claim holds_runs(@runs.recent(), @heard, @level)
 
 // The silence before the mix begins counts as quiet.
 pub fn QuietRuns.new(capacity: Capacity, level: i32) -> QuietRuns {
   require capacity >= chunk_frames
+  claim result.level == level and result.heard.size == 0 and result.recent().size == capacity
 
   QuietRuns { level, runs: Ring(capacity, endless) }
 }
 
 // The runs of the newest frames, oldest first.
-pub fn QuietRuns.recent(self) -> [i32] { @runs.recent() }
+pub fn QuietRuns.recent(self) -> [i32] {
+  claim holds_runs(result, @heard, @level)
+
+  @runs.recent()
+}
 
 pub fn QuietRuns.listen(edit self, chunk: [i32]) {
   require chunk.size <= chunk_frames
   claim @recent().size == (old self).recent().size
+  claim @heard == old @heard + chunk and @level == old @level
+
+  spec start = @heard.size
+  spec heard = @heard + chunk
+  prove every frame in start - @runs.capacity..start {
+    quiet_run(heard, frame, @level) == quiet_run(@heard, frame, @level)
+  } by {
+    run_ignores_later_sound(@heard, chunk, frame, @level)
+  }
 
   var counts = [i32(0); chunk_frames], run = Int(@recent()[@runs.capacity - 1])
   for k, sample in chunk {
+    invariant run == quiet_run(heard, start + k - 1, @level)
+    invariant every j in 0..k { counts[j] == quiet_run(heard, start + j, @level) }
+
     run = if Int(sample).abs() <= @level { min(run + 1, endless) } else { 0 }
     counts[k] = i32(run)
   }
 
   @runs.write(counts[..chunk.size])
+  @heard = proof_only(@heard + chunk)
+}
+
+// `runs` has the run of each of the newest frames of the mix.
+pub spec fn holds_runs(runs: [i32], mix: [i32], level: Int) -> Bool {
+  every i in 0..runs.size { runs[i] == quiet_run(mix, mix.size - runs.size + i, level) }
 }

@@ -20,6 +20,11 @@ pub spec fn sample_at(mix: [i32], frame: Int) -> Int {
   if 0 <= frame < mix.size { mix[frame] } else { 0 }
 }
 
+// `ring` is the newest samples of the mix, oldest first.
+pub spec fn holds_newest(ring: [i32], mix: [i32]) -> Bool {
+  every i in 0..ring.size { ring[i] == sample_at(mix, mix.size - ring.size + i) }
+}
+
 // The point t ticks of the way from b to c, on a curve through four samples, in fixed point.
 pub spec fn curve(a: Int, b: Int, c: Int, d: Int, t: Int) -> Int {
   opaque
