@@ -15,6 +15,7 @@ import ./core/quiet { QuietRuns }
 import ./core/ring { Ring }
 import ./core/tap as taps { Countdown, Limits, Tap }
 import ./rules/sound { holds_newest }
+import ./rules/units { frames_of, ticks_of, ticks_per_sample }
 
 pub data Settings {
   sample_rate: Int = 48_000,
@@ -67,7 +68,7 @@ Problem is Shown {
 pub const default_deadline = 30s
 
 pub type DelayLine {
-  sample_rate: Int,
+  settings: Settings,
   limits: Limits,
   sound: Ring,
   quiet: QuietRuns,
@@ -77,13 +78,17 @@ pub type DelayLine {
   show: ProofOnly<List<i32>> = proof_only([]),
 }
   claim holds_newest(@sound.recent(), @show) and @quiet.heard == @show
-  claim @sample_rate > 0
+  claim @settings.is_valid() and @settings.gives(@limits) and @quiet.level == @settings.quiet_level
   claim @sound.capacity == reach(@limits.longest) + chunk_frames
   claim @quiet.recent().size == @sound.capacity
   claim every tap in @taps { tap.stays_within(@limits.longest) }
 
 // Makes a line with a tap for each delay, in samples.
 pub fn DelayLine.new(delays: [F64], settings: Settings = Settings {}) -> DelayLine fails Problem {
+  claim succeeds
+    == (settings.is_valid() and every samples in delays { settings.has_room_for(samples) })
+  claim if succeeds { result.settings == settings }
+
   // The line starts silent, with each tap steady where it was asked to be.
   claim if succeeds {
     result.sound.recent().all(sample => sample == 0) and result.show.size == 0
@@ -98,6 +103,7 @@ pub fn DelayLine.new(delays: [F64], settings: Settings = Settings {}) -> DelayLi
   var placed = List<Tap>()
   for tap, samples in delays {
     invariant are_placed(placed, delays[..tap])
+    invariant every earlier in delays[..tap] { settings.has_room_for(earlier) }
 
     placed.push(Tap(checked_delay(tap, samples, limits.longest)))
   }
@@ -105,7 +111,7 @@ pub fn DelayLine.new(delays: [F64], settings: Settings = Settings {}) -> DelayLi
   // With a chunk to spare, writing one never overwrites what the longest tap is about to read.
   capacity = reach(limits.longest) + chunk_frames
   DelayLine {
-    sample_rate: settings.sample_rate,
+    settings,
     limits,
     sound: Ring(capacity, 0),
     quiet: QuietRuns(capacity, settings.quiet_level),
@@ -169,7 +175,7 @@ pub fn DelayLine.move(edit self, tap: Size, samples: F64, deadline: Duration = d
   claim every other, before in old @taps { other == tap or @taps[other] == before }
 
   target = checked_delay(tap, samples, @limits.longest)
-  @taps[tap].aim(target, frames_until(deadline, @sample_rate), @limits)
+  @taps[tap].aim(target, frames_until(deadline, @settings.sample_rate), @limits)
 }
 
 // Starts moving each tap to its tower's delay at this air temperature, as `move` does. If any of
@@ -187,11 +193,11 @@ pub fn DelayLine.align(
 
   speed = air.speed_of_sound(celsius) else fail :bad_temperature
   for tap, tower in towers {
-    _ = checked_delay(tap, tower.samples_late(tap, speed, @sample_rate), @limits.longest)
+    _ = checked_delay(tap, tower.samples_late(tap, speed, @settings.sample_rate), @limits.longest)
   }
 
   for tap, tower in towers {
-    @move(tap, tower.samples_late(tap, speed, @sample_rate), deadline)
+    @move(tap, tower.samples_late(tap, speed, @settings.sample_rate), deadline)
   }
 }
 
@@ -323,6 +329,10 @@ fn frames_until(deadline: Duration, sample_rate: Int) -> Countdown {
 }
 
 fn Settings.limits(self) -> Limits fails Problem {
+  require @sample_rate > 0
+  claim if @quiet_level >= 0 { succeeds == @is_valid() }
+  claim if succeeds { @gives(result) }
+
   longest = @length_of(@longest_delay, :longest_delay) * one_sample
 
   // At a million, a tap that's gliding back would stop the sound.
@@ -338,9 +348,34 @@ fn Settings.limits(self) -> Limits fails Problem {
 
 // A setting's length in frames, from 1 to max_samples.
 fn Settings.length_of(self, duration: Duration, setting: Setting) -> Size fails Problem {
+  claim succeeds == (1 <= frames_of(duration, @sample_rate) <= max_samples)
+  claim if succeeds { result == frames_of(duration, @sample_rate) }
+
   frames = frames_in(duration, @sample_rate) else fail :bad_setting(setting)
   if not 1 <= frames <= max_samples { fail :bad_setting(setting) }
   frames
+}
+
+// The ranges that a line accepts.
+spec fn Settings.is_valid(self) -> Bool {
+  @sample_rate >= 1
+    and 1 <= frames_of(@longest_delay, @sample_rate) <= 1 << 24
+    and 1 <= @glide_ppm <= 999_999
+    and 0 <= ticks_of(@largest_glide, @sample_rate) <= ticks_per_sample << 24
+    and 1 <= frames_of(@crossfade, @sample_rate) <= 1 << 24
+    and @quiet_level >= 0
+}
+
+spec fn Settings.gives(self, limits: Limits) -> Bool {
+  limits.longest == frames_of(@longest_delay, @sample_rate) * ticks_per_sample
+    and limits.glide_step == (@glide_ppm * ticks_per_sample).floor_div(1_000_000)
+    and limits.largest_glide == ticks_of(@largest_glide, @sample_rate)
+    and limits.fade_length == frames_of(@crossfade, @sample_rate)
+}
+
+spec fn Settings.has_room_for(self, samples: F64) -> Bool {
+  from_samples(samples) is some(delay)
+    and delay <= frames_of(@longest_delay, @sample_rate) * ticks_per_sample
 }
 
 // If a tap was steady at a whole-sample delay, then it still is, and it played the sound exactly,

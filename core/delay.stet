@@ -2,6 +2,8 @@
 
 must not panic
 
+import ../rules/units { is_near, ticks_of }
+
 pub const fraction_bits = 28
 pub const one_sample = 1 << fraction_bits
 
@@ -20,14 +22,25 @@ pub fn fraction(delay: Delay) -> Fraction { delay % one_sample }
 
 // Rounds to the nearest tick. Returns none for a number that's out of range, or NaN.
 pub fn from_samples(samples: F64) -> Delay? {
+  claim if 1.0 <= samples <= 16_777_215.0 { result is not none }
+  claim if result is some(delay) { is_near(delay, samples) }
+
   Delay.of(try (samples * F64(one_sample)).round().to_int())
 }
 
-pub fn to_samples(delay: Delay) -> F64 { F64(delay) / F64(one_sample) }
+pub fn to_samples(delay: Delay) -> F64 {
+  claim is_near(delay, result)
+
+  F64(delay) / F64(one_sample)
+}
 
 // The ticks in a length of time, rounded down. Returns none if it's negative, or longer than any
 // delay.
 pub fn from_duration(duration: Duration, sample_rate: Int) -> Size? {
+  spec ticks = ticks_of(duration, sample_rate)
+  claim (result is not none) == (0 <= ticks <= max_samples * one_sample)
+  claim if result is some(counted) { counted == ticks }
+
   millionths = try duration.micros().checked_mul(sample_rate)
   if not 0 <= millionths <= max_samples * 1_000_000 { return none }
   millionths / 1_000_000 * one_sample + millionths % 1_000_000 * one_sample / 1_000_000
