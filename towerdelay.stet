@@ -14,6 +14,7 @@ import ./core/playback { chunk_frames, reach }
 import ./core/quiet { QuietRuns }
 import ./core/ring { Ring }
 import ./core/tap as taps { Countdown, Limits, Tap }
+import ./rules/motion { Pace }
 import ./rules/sound { holds_newest }
 import ./rules/units { frames_of, ticks_of, ticks_per_sample }
 
@@ -125,9 +126,22 @@ pub fn DelayLine.for_towers(
   celsius: F64,
   settings: Settings = Settings {},
 ) -> DelayLine fails Problem {
+  claim succeeds == (settings.is_valid() and settings.can_place(towers, celsius))
+  claim if succeeds {
+    result.settings == settings
+      and result.show.size == 0
+      and are_placed(result.taps, towers.map(tower => settings.delay_for(tower, celsius)))
+  }
+
   speed = air.speed_of_sound(celsius) else fail :bad_temperature
   var delays = List<F64>()
   for tap, tower in towers {
+    invariant delays.size == tap
+    invariant every earlier in 0..tap {
+      towers[earlier].meters >= 0.0
+        and identical(delays[earlier], settings.delay_for(towers[earlier], celsius))
+    }
+
     delays.push(tower.samples_late(tap, speed, settings.sample_rate))
   }
 
@@ -171,6 +185,10 @@ pub fn DelayLine.move(edit self, tap: Size, samples: F64, deadline: Duration = d
     identical(self, old self)
   }
 
+  claim if succeeds {
+    @settings.has_aimed((old @taps)[tap], @taps[tap], samples, deadline)
+  }
+
   claim identical(self, DelayLine { ..old self, taps: @taps }) and @taps.size == old @taps.size
   claim every other, before in old @taps { other == tap or @taps[other] == before }
 
@@ -189,14 +207,40 @@ pub fn DelayLine.align(
   require towers.size == @tap_count()
   claim never allocates
   claim never frees
+  claim succeeds == @settings.can_place(towers, celsius)
   claim if fails { identical(self, old self) }
+  claim identical(self, DelayLine { ..old self, taps: @taps }) and @taps.size == old @taps.size
+  claim if succeeds {
+    every tap, tower in towers {
+      @settings.has_aimed(
+        (old @taps)[tap],
+        @taps[tap],
+        @settings.delay_for(tower, celsius),
+        deadline,
+      )
+    }
+  }
 
   speed = air.speed_of_sound(celsius) else fail :bad_temperature
   for tap, tower in towers {
+    invariant @settings.can_place(towers[..tap], celsius)
+
     _ = checked_delay(tap, tower.samples_late(tap, speed, @settings.sample_rate), @limits.longest)
   }
 
   for tap, tower in towers {
+    invariant identical(self, DelayLine { ..old self, taps: @taps })
+      and @taps.size == old @taps.size
+    invariant every later in tap..towers.size { @taps[later] == (old @taps)[later] }
+    invariant every earlier in 0..tap {
+      @settings.has_aimed(
+        (old @taps)[earlier],
+        @taps[earlier],
+        @settings.delay_for(towers[earlier], celsius),
+        deadline,
+      )
+    }
+
     @move(tap, tower.samples_late(tap, speed, @settings.sample_rate), deadline)
   }
 }
@@ -366,16 +410,47 @@ spec fn Settings.is_valid(self) -> Bool {
     and @quiet_level >= 0
 }
 
+spec fn Settings.pace(self) -> Pace {
+  Pace {
+    glide_step: (@glide_ppm * ticks_per_sample).floor_div(1_000_000),
+    largest_glide: ticks_of(@largest_glide, @sample_rate),
+    fade_length: frames_of(@crossfade, @sample_rate),
+    quiet_level: @quiet_level,
+  }
+}
+
 spec fn Settings.gives(self, limits: Limits) -> Bool {
   limits.longest == frames_of(@longest_delay, @sample_rate) * ticks_per_sample
-    and limits.glide_step == (@glide_ppm * ticks_per_sample).floor_div(1_000_000)
-    and limits.largest_glide == ticks_of(@largest_glide, @sample_rate)
-    and limits.fade_length == frames_of(@crossfade, @sample_rate)
+    and limits.keep(@pace())
 }
 
 spec fn Settings.has_room_for(self, samples: F64) -> Bool {
   from_samples(samples) is some(delay)
     and delay <= frames_of(@longest_delay, @sample_rate) * ticks_per_sample
+}
+
+// The time that sound takes to reach a tower, plus the tower's offset, in samples.
+spec fn Settings.delay_for(self, tower: Tower, celsius: F64) -> F64 {
+  speed = air.speed_of_sound(celsius) else 0.0
+  (tower.meters / speed + tower.offset.float_seconds()) * F64(@sample_rate)
+}
+
+spec fn Settings.can_place(self, towers: [Tower], celsius: F64) -> Bool {
+  -90.0 <= celsius <= 60.0 and every tower in towers {
+    tower.meters >= 0.0 and @has_room_for(@delay_for(tower, celsius))
+  }
+}
+
+// The tap has been given this delay and this deadline, and nothing else about it has changed.
+spec fn Settings.has_aimed(
+  self,
+  before: Tap,
+  after: Tap,
+  samples: F64,
+  deadline: Duration,
+) -> Bool {
+  from_samples(samples) is some(target)
+    and after.state() == before.state().aimed(target, frames_of(deadline, @sample_rate), @pace())
 }
 
 // If a tap was steady at a whole-sample delay, then it still is, and it played the sound exactly,

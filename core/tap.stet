@@ -1,5 +1,6 @@
 // Decides where a tap is in each frame. It never touches the sound.
 import ./delay { Delay, max_samples, one_sample, whole_samples }
+import ../rules/motion { Pace, TapState }
 
 pub type GlideStep = Int where 0 < it < one_sample
 pub type FadeLength = Int where 1 <= it <= max_samples
@@ -176,6 +177,22 @@ fn Tap.continue_fade(edit self, frames: Size, fade: Fade) -> Stretch {
 }
 
 // The claims above are written in these terms.
+
+pub spec fn Limits.keep(self, pace: Pace) -> Bool {
+  @glide_step == pace.glide_step
+    and @largest_glide == pace.largest_glide
+    and @fade_length == pace.fade_length
+}
+
+pub spec fn Tap.state(self) -> TapState {
+  (fade_left, fading_from) = if @fade is some(fade) {
+    (fade.length - fade.done, fade.from)
+  } else {
+    (0, 0)
+  }
+
+  TapState { delay: @delay, target: @target, due_in: @due_in, fade_left, fading_from }
+}
 
 pub spec fn Tap.rests_on_a_sample(self) -> Bool {
   @delay == @target and @fade is none and @delay % one_sample == 0
