@@ -14,7 +14,8 @@ import ./core/playback { chunk_frames, reach }
 import ./core/quiet { QuietRuns }
 import ./core/ring { Ring }
 import ./core/tap as taps { Countdown, Limits, Tap }
-import ./rules/motion { Pace }
+import ./rules/motion { Pace, Scene }
+import ./rules/passages { holds_runs }
 import ./rules/sound { holds_newest }
 import ./rules/units { frames_of, ticks_of, ticks_per_sample }
 
@@ -82,7 +83,7 @@ pub type DelayLine {
   claim @settings.is_valid() and @settings.gives(@limits) and @quiet.level == @settings.quiet_level
   claim @sound.capacity == reach(@limits.longest) + chunk_frames
   claim @quiet.recent().size == @sound.capacity
-  claim every tap in @taps { tap.stays_within(@limits.longest) }
+  claim every tap in @taps { tap.stays_within(@limits.longest) and tap.fades_by(@limits) }
 
 // Makes a line with a tap for each delay, in samples.
 pub fn DelayLine.new(delays: [F64], settings: Settings = Settings {}) -> DelayLine fails Problem {
@@ -306,6 +307,7 @@ fn DelayLine.process_chunk(
     is_exact(before, @taps[index], channel(out, index, block_size)[start..end], heard)
   }
 
+  spec scene = (old self).scene(chunk)
   @sound.write(chunk)
   @quiet.listen(chunk)
   @show = proof_only(@show + chunk)
@@ -316,26 +318,48 @@ fn DelayLine.process_chunk(
 
     at = current * block_size + start
     edit part = out[at..at + chunk.size]
-    play(edit @taps[current], @limits, @sound.recent(), @quiet.recent(), edit part)
+    play(
+      edit @taps[current],
+      @limits,
+      @sound.recent(),
+      @quiet.recent(),
+      edit part,
+      proof_only(scene),
+    )
   }
 }
 
 // Plays one tap's part of the chunk that has just been written to the end of `sound`.
-fn play(edit tap: Tap, limits: Limits, sound: [i32], quiet_runs: [i32], edit out: [i32]) {
+fn play(
+  edit tap: Tap,
+  limits: Limits,
+  sound: [i32],
+  quiet_runs: [i32],
+  edit out: [i32],
+  scene: ProofOnly<Scene>,
+) {
   require out.size <= chunk_frames
   require sound.size == quiet_runs.size == reach(limits.longest) + chunk_frames
-  proved require tap.stays_within(limits.longest)
-  claim tap.stays_within(limits.longest)
+  proved require tap.stays_within(limits.longest) and tap.fades_by(limits)
+  proved require limits.keep(scene.pace) and scene.pace.quiet_level >= 0
+  proved require scene.now + out.size == scene.mix.size and holds_newest(sound, scene.mix)
+  proved require holds_runs(quiet_runs, scene.mix, scene.mix.size - 1, scene.pace.quiet_level)
+  claim tap.stays_within(limits.longest) and tap.fades_by(limits)
   claim is_exact(old tap, tap, out, sound)
 
   var done: Size = 0
   while done < out.size {
-    invariant tap.stays_within(limits.longest)
+    invariant tap.stays_within(limits.longest) and tap.fades_by(limits)
     invariant is_exact(old tap, tap, out[..done], sound[..sound.size - out.size + done])
     decreases out.size - done
 
     left = out.size - done
-    stretch = tap.advance(left, limits, quiet_runs[..quiet_runs.size - left + 1])
+    stretch = tap.advance(
+      left,
+      limits,
+      quiet_runs[..quiet_runs.size - left + 1],
+      proof_only(scene.later(done)),
+    )
     end = done + stretch.frames()
     history = sound[..sound.size - (out.size - end)]
     match stretch {
@@ -417,6 +441,11 @@ spec fn Settings.pace(self) -> Pace {
     fade_length: frames_of(@crossfade, @sample_rate),
     quiet_level: @quiet_level,
   }
+}
+
+// The show as this block is about to be played.
+spec fn DelayLine.scene(self, block: [i32]) -> Scene {
+  Scene { pace: @settings.pace(), mix: @show + block, now: @show.size }
 }
 
 spec fn Settings.gives(self, limits: Limits) -> Bool {

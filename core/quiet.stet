@@ -1,7 +1,7 @@
 // Keeps track of the quiet passages in the mix.
 import ./playback { chunk_frames }
 import ./ring { Capacity, Ring }
-import ../rules/quiet { quiet_run, run_ignores_later_sound }
+import ../rules/passages { holds_runs, quiet_run, run_ignores_later_sound }
 
 // Counting stops here, far beyond the longest passage that a tap can ask for.
 const endless = i32.max_value()
@@ -13,7 +13,7 @@ pub type QuietRuns {
   runs: Ring,
   pub readonly heard: ProofOnly<List<i32>> = proof_only([]),
 } where runs.capacity >= chunk_frames
-  claim holds_runs(@runs.recent(), @heard, @level)
+  claim holds_runs(@runs.recent(), @heard, @heard.size - 1, @level)
 
 // The silence before the mix begins counts as quiet.
 pub fn QuietRuns.new(capacity: Capacity, level: i32) -> QuietRuns {
@@ -25,7 +25,7 @@ pub fn QuietRuns.new(capacity: Capacity, level: i32) -> QuietRuns {
 
 // The runs of the newest frames, oldest first.
 pub fn QuietRuns.recent(self) -> [i32] {
-  claim holds_runs(result, @heard, @level)
+  claim holds_runs(result, @heard, @heard.size - 1, @level)
 
   @runs.recent()
 }
@@ -54,9 +54,4 @@ pub fn QuietRuns.listen(edit self, chunk: [i32]) {
 
   @runs.write(counts[..chunk.size])
   @heard = proof_only(@heard + chunk)
-}
-
-// `runs` has the run of each of the newest frames of the mix.
-pub spec fn holds_runs(runs: [i32], mix: [i32], level: Int) -> Bool {
-  every i in 0..runs.size { runs[i] == quiet_run(mix, mix.size - runs.size + i, level) }
 }

@@ -1,6 +1,9 @@
 // Decides where a tap is in each frame. It never touches the sound.
 import ./delay { Delay, max_samples, one_sample, whole_samples }
-import ../rules/motion { Pace, TapState }
+import ../rules/motion { Pace, Scene, TapState }
+import ../rules/sound { faded, sound_at }
+import ../rules/stretches { crossfading, gliding, holding, quiet_takes_its_time }
+import ../rules/passages { holds_runs }
 
 pub type GlideStep = Int where 0 < it < one_sample
 pub type FadeLength = Int where 1 <= it <= max_samples
@@ -69,8 +72,16 @@ pub fn Tap.aim(edit self, target: Delay, deadline: Countdown, limits: Limits) {
 
 // Moves the tap on by at least one frame and at most `frames`, and says what it plays in them.
 // `quiet_runs` ends with the first of those frames.
-pub fn Tap.advance(edit self, frames: Size, limits: Limits, quiet_runs: [i32]) -> Stretch {
+pub fn Tap.advance(
+  edit self,
+  frames: Size,
+  limits: Limits,
+  quiet_runs: [i32],
+  scene: ProofOnly<Scene>,
+) -> Stretch {
   require frames > 0 and whole_samples(@delay) <= quiet_runs.size
+  proved require limits.keep(scene.pace) and scene.pace.quiet_level >= 0 and @fades_by(limits)
+  proved require holds_runs(quiet_runs, scene.mix, scene.now, scene.pace.quiet_level)
   spec before = old self
   spec is_free = before.fade is none
   spec may_jump = before.due_in == 0 or before.is_quiet(limits.fade_length, quiet_runs)
@@ -113,6 +124,14 @@ pub fn Tap.advance(edit self, frames: Size, limits: Limits, quiet_runs: [i32]) -
 
   claim if result is :steady(waited, _) and before.is_large(limits) { waited <= before.due_in }
 
+  // The stretch is just what the rules give, a frame at a time.
+  claim @state() == before.state().after(scene, result.frames()) and @fades_by(limits)
+  claim every k in 0..result.frames() {
+    result.sound(k, scene.mix, scene.now + k)
+      == before.state().after(scene, k).sound(scene.later(k))
+  }
+
+  proof quiet_takes_its_time(before.state(), scene, 0)
   stretch: Stretch = if @fade is some(fade) {
     @continue_fade(frames, fade)
   } else if @delay == @target {
@@ -125,6 +144,14 @@ pub fn Tap.advance(edit self, frames: Size, limits: Limits, quiet_runs: [i32]) -
       :steady(min(frames, wait), @delay)
     } else {
       @begin_fade(frames, limits.fade_length)
+    }
+  }
+
+  proof {
+    match stretch {
+      :steady(held, _) => holding(before.state(), scene, held)
+      :glide(steps, _, step) => gliding(before.state(), scene, steps, step)
+      :crossfade(played, _, _) => crossfading(before.state(), scene, played)
     }
   }
 
@@ -192,6 +219,24 @@ pub spec fn Tap.state(self) -> TapState {
   }
 
   TapState { delay: @delay, target: @target, due_in: @due_in, fade_left, fading_from }
+}
+
+pub spec fn Tap.fades_by(self, limits: Limits) -> Bool {
+  if @fade is some(fade) { fade.length == limits.fade_length }
+}
+
+// What a stretch plays in its frame k, which is the frame `now` of the mix.
+pub spec fn Stretch.sound(self, k: Int, mix: [i32], now: Int) -> Int {
+  match self {
+    :steady(_, delay) => sound_at(mix, now, delay)
+    :glide(_, from, step) => sound_at(mix, now, from + (k + 1) * step)
+    :crossfade(_, fade, to) => faded(
+      sound_at(mix, now, fade.from),
+      sound_at(mix, now, to),
+      max(1, min(fade.done + k + 1, fade.length)),
+      fade.length,
+    )
+  }
 }
 
 pub spec fn Tap.rests_on_a_sample(self) -> Bool {

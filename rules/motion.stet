@@ -1,4 +1,7 @@
 // How a tap should move. Only claims use this, and it shares no code with the real taps.
+import ./passages { is_quiet }
+import ./sound { faded, sound_at }
+import ./units { ticks_per_sample }
 
 // A line's settings, in ticks and frames.
 pub spec data Pace { glide_step: Int, largest_glide: Int, fade_length: Int, quiet_level: Int }
@@ -26,4 +29,72 @@ pub spec fn TapState.aimed(self, target: Int, deadline: Int, pace: Pace) -> TapS
     target,
     due_in: if @is_large(pace) { min(@due_in, countdown) } else { countdown },
   }
+}
+
+// A moment in a show: `now` is the frame in which `mix[now]` arrives.
+pub spec data Scene { pace: Pace, mix: List<i32>, now: Int }
+
+pub spec fn Scene.later(self, frames: Int) -> Scene { Scene { ..self, now: @now + frames } }
+
+// From this state, the tap plays just `out`, and is then in the state `end`.
+pub spec fn TapState.performs(self, scene: Scene, out: [i32], end: TapState) -> Bool {
+  @after(scene, out.size) == end
+    and every k in 0..out.size { out[k] == @after(scene, k).sound(scene.later(k)) }
+}
+
+// The tap once some frames have been played, one at a time.
+pub spec fn TapState.after(self, scene: Scene, frames: Int) -> TapState {
+  decreases frames
+
+  if frames <= 0 { return self }
+  @after(scene, frames - 1).entering(scene.later(frames - 1)).leaving()
+}
+
+// What the tap plays in one frame.
+pub spec fn TapState.sound(self, scene: Scene) -> Int {
+  tap = @entering(scene)
+  length = scene.pace.fade_length
+  incoming = sound_at(scene.mix, scene.now, tap.delay)
+  if not 1 <= tap.fade_left <= length <= 1 << 24 { return incoming }
+  outgoing = sound_at(scene.mix, scene.now, tap.fading_from)
+  faded(outgoing, incoming, length - tap.fade_left + 1, length)
+}
+
+// As a frame begins, a tap that isn't crossfading glides a step, or begins a crossfade, or waits.
+pub spec fn TapState.entering(self, scene: Scene) -> TapState {
+  if @fade_left > 0 { return self }
+  if not @is_large(scene.pace) {
+    step = max(-scene.pace.glide_step, min(@target - @delay, scene.pace.glide_step))
+    return TapState { ..self, delay: @delay + step }
+  }
+
+  if @due_in > 0 and not @finds_quiet(scene) { return self }
+  TapState { ..self, delay: @target, fade_left: scene.pace.fade_length, fading_from: @delay }
+}
+
+// As a frame ends, both counts go down.
+pub spec fn TapState.leaving(self) -> TapState { @faded_by(1).older_by(1) }
+
+pub spec fn TapState.older_by(self, frames: Int) -> TapState {
+  TapState { ..self, due_in: max(@due_in - frames, 0) }
+}
+
+pub spec fn TapState.faded_by(self, frames: Int) -> TapState {
+  left = max(@fade_left - frames, 0)
+  TapState { ..self, fade_left: left, fading_from: if left > 0 { @fading_from } else { 0 } }
+}
+
+// One quiet passage covers all that a crossfade would read, and all that lies between.
+pub spec fn TapState.finds_quiet(self, scene: Scene) -> Bool {
+  (first, last) = @passage(scene)
+  is_quiet(scene.mix, first, last, scene.pace.quiet_level)
+}
+
+// The first and last frames that a crossfade would read if it began now. If that runs past the
+// present, the passage is taken from as much earlier.
+pub spec fn TapState.passage(self, scene: Scene) -> (Int, Int) {
+  first = scene.now - max(@delay, @target) / ticks_per_sample - 2
+  last = scene.now + scene.pace.fade_length - min(@delay, @target) / ticks_per_sample
+  unseen = max(last - scene.now, 0)
+  (first - unseen, last - unseen)
 }

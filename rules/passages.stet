@@ -18,6 +18,11 @@ pub spec fn quiet_run(mix: [i32], frame: Int, level: Int) -> Int {
   min(quiet_run(mix, frame - 1, level) + 1, longest_run)
 }
 
+// `runs` has the run of each frame up to `last`.
+pub spec fn holds_runs(runs: [i32], mix: [i32], last: Int, level: Int) -> Bool {
+  every i in 0..runs.size { runs[i] == quiet_run(mix, last + 1 - runs.size + i, level) }
+}
+
 // One number is enough to judge a passage of any length.
 pub proof fn run_shows_quiet(mix: [i32], first: Int, last: Int, level: Int) {
   require level >= 0 and 0 <= last - first + 1 <= longest_run
