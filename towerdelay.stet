@@ -14,6 +14,7 @@ import ./core/playback { chunk_frames, reach }
 import ./core/quiet { QuietRuns }
 import ./core/ring { Ring }
 import ./core/tap as taps { Countdown, Limits, Tap }
+import ./rules/blocks { later_sound_is_unread, parts_join }
 import ./rules/motion { Pace, Scene }
 import ./rules/passages { holds_runs }
 import ./rules/sound { holds_newest }
@@ -264,10 +265,21 @@ pub fn DelayLine.process(edit self, mix: [i32], edit out: [i32]) {
     is_exact(before, @taps[index], channel(out, index, mix.size), heard)
   }
 
+  // Every tap moves, and plays each sample, just as rules/motion.stet says.
+  spec scene = (old self).scene(mix)
+  claim @settings == old @settings
+  claim every index, before in old @taps {
+    before.state().performs(scene, channel(out, index, mix.size), @taps[index].state())
+  }
+
   var start: Size = 0
   while start < mix.size {
     invariant @sound.recent() == heard[start..start + capacity]
-    invariant @show == old @show + mix[..start]
+    invariant @show == old @show + mix[..start] and @settings == old @settings
+    invariant every index, before in old @taps {
+      before.state().performs(scene, channel(out, index, mix.size)[..start], @taps[index].state())
+    }
+
     invariant every index, before in old @taps {
       is_exact(
         before,
@@ -278,7 +290,21 @@ pub fn DelayLine.process(edit self, mix: [i32], edit out: [i32]) {
     }
 
     end = min(start + chunk_frames, mix.size)
+    spec middle = @taps
+    spec earlier = out
+    spec part = @scene(mix[start..end])
     @process_chunk(mix[start..end], start, mix.size, edit out)
+    prove Scene { ..part, mix: part.mix + mix[end..] } == scene.later(start)
+    prove every index, before in old @taps {
+      before.state().performs(scene, channel(out, index, mix.size)[..end], @taps[index].state())
+    } by {
+      played = channel(out, index, mix.size)[..end]
+      later_sound_is_unread(middle[index].state(), part, mix[end..], end - start)
+      prove played[..start] == channel(earlier, index, mix.size)[..start]
+      prove played[start..] == channel(out, index, mix.size)[start..end]
+      parts_join(before.state(), scene, played, start, middle[index].state(), @taps[index].state())
+    }
+
     start = end
   }
 }
@@ -296,7 +322,13 @@ fn DelayLine.process_chunk(
   spec heard = (old self).sound.recent()[chunk.size..] + chunk
   spec end = start + chunk.size
   claim @sound.recent() == heard and @taps.size == old @taps.size
-  claim @show == old @show + chunk
+  claim @show == old @show + chunk and @settings == old @settings
+  spec scene = (old self).scene(chunk)
+  claim every index, before in old @taps {
+    before.state()
+      .performs(scene, channel(out, index, block_size)[start..end], @taps[index].state())
+  }
+
   claim every index in 0..@taps.size {
     every k in 0..start {
       out[index * block_size + k] == (old out)[index * block_size + k]
@@ -307,13 +339,17 @@ fn DelayLine.process_chunk(
     is_exact(before, @taps[index], channel(out, index, block_size)[start..end], heard)
   }
 
-  spec scene = (old self).scene(chunk)
   @sound.write(chunk)
   @quiet.listen(chunk)
   @show = proof_only(@show + chunk)
   for current in 0..@taps.size {
     invariant every index, before in (old @taps)[..current] {
       is_exact(before, @taps[index], channel(out, index, block_size)[start..end], heard)
+    }
+
+    invariant every index, before in (old @taps)[..current] {
+      before.state()
+        .performs(scene, channel(out, index, block_size)[start..end], @taps[index].state())
     }
 
     at = current * block_size + start
@@ -346,13 +382,17 @@ fn play(
   proved require holds_runs(quiet_runs, scene.mix, scene.mix.size - 1, scene.pace.quiet_level)
   claim tap.stays_within(limits.longest) and tap.fades_by(limits)
   claim is_exact(old tap, tap, out, sound)
+  claim (old tap).state().performs(scene, out, tap.state())
 
   var done: Size = 0
   while done < out.size {
     invariant tap.stays_within(limits.longest) and tap.fades_by(limits)
     invariant is_exact(old tap, tap, out[..done], sound[..sound.size - out.size + done])
+    invariant (old tap).state().performs(scene, out[..done], tap.state())
     decreases out.size - done
 
+    spec middle = tap.state()
+    spec earlier = out[..done]
     left = out.size - done
     stretch = tap.advance(
       left,
@@ -368,6 +408,13 @@ fn play(
       :crossfade(_, fade, to) => playback.crossfade(history, fade, to, edit out[done..end])
     }
 
+    prove every k in 0..end - done {
+      out[done + k] == stretch.sound(k, scene.mix, scene.now + done + k)
+    }
+
+    prove out[..end][..done] == earlier
+    prove middle.performs(scene.later(done), out[..end][done..], tap.state())
+    proof parts_join((old tap).state(), scene, out[..end], done, middle, tap.state())
     done = end
   }
 }

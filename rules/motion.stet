@@ -98,3 +98,16 @@ pub spec fn TapState.passage(self, scene: Scene) -> (Int, Int) {
   unseen = max(last - scene.now, 0)
   (first - unseen, last - unseen)
 }
+
+// What's true of every real tap, and of every real line's settings.
+pub spec fn is_in_range(tap: TapState, scene: Scene) -> Bool {
+  scene.pace.glide_step > 0
+    and scene.pace.largest_glide >= 0
+    and 1 <= scene.pace.fade_length <= 1 << 24
+    and scene.pace.quiet_level >= 0
+    and ticks_per_sample <= tap.delay <= ticks_per_sample << 24
+    and ticks_per_sample <= tap.target <= ticks_per_sample << 24
+    and tap.due_in >= 0
+    and 0 <= tap.fade_left <= scene.pace.fade_length
+    and if tap.fade_left > 0 { tap.fading_from >= ticks_per_sample } else { tap.fading_from == 0 }
+}

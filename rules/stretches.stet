@@ -1,21 +1,8 @@
 // The real taps work on many frames at a time. These lemmas say what the frame-by-frame rules come
 // to over such a stretch.
-import ./motion { Scene, TapState }
+import ./motion { Scene, TapState, is_in_range }
 import ./passages { quiet_run, run_shows_quiet }
 import ./sound { faded, sound_at }
-import ./units { ticks_per_sample }
-
-pub spec fn is_in_range(tap: TapState, scene: Scene) -> Bool {
-  scene.pace.glide_step > 0
-    and scene.pace.largest_glide >= 0
-    and 1 <= scene.pace.fade_length <= 1 << 24
-    and scene.pace.quiet_level >= 0
-    and ticks_per_sample <= tap.delay <= ticks_per_sample << 24
-    and ticks_per_sample <= tap.target <= ticks_per_sample << 24
-    and tap.due_in >= 0
-    and 0 <= tap.fade_left <= scene.pace.fade_length
-    and (tap.fade_left > 0 or tap.fading_from == 0)
-}
 
 // How many more quiet frames the tap's passage needs.
 pub spec fn shortfall(tap: TapState, scene: Scene) -> Int {
