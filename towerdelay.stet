@@ -17,6 +17,7 @@ import ./core/tap as taps { Countdown, Limits, Tap }
 import ./rules/blocks { later_sound_is_unread, parts_join }
 import ./rules/motion { Pace, Scene }
 import ./rules/passages { holds_runs }
+import ./rules/promises { resting_is_exact }
 import ./rules/sound { holds_newest }
 import ./rules/units { frames_of, ticks_of, ticks_per_sample }
 
@@ -257,7 +258,6 @@ pub fn DelayLine.process(edit self, mix: [i32], edit out: [i32]) {
 
   // The ring moves on by just this block.
   spec heard = (old self).sound.recent() + mix
-  spec capacity = old @sound.capacity
   claim @sound.recent() == heard[mix.size..] and @show == old @show + mix
 
   claim @taps.size == old @taps.size
@@ -274,19 +274,9 @@ pub fn DelayLine.process(edit self, mix: [i32], edit out: [i32]) {
 
   var start: Size = 0
   while start < mix.size {
-    invariant @sound.recent() == heard[start..start + capacity]
     invariant @show == old @show + mix[..start] and @settings == old @settings
     invariant every index, before in old @taps {
       before.state().performs(scene, channel(out, index, mix.size)[..start], @taps[index].state())
-    }
-
-    invariant every index, before in old @taps {
-      is_exact(
-        before,
-        @taps[index],
-        channel(out, index, mix.size)[..start],
-        heard[..capacity + start],
-      )
     }
 
     end = min(start + chunk_frames, mix.size)
@@ -307,6 +297,13 @@ pub fn DelayLine.process(edit self, mix: [i32], edit out: [i32]) {
 
     start = end
   }
+
+  prove holds_newest(heard, @show)
+  prove every index, before in old @taps {
+    is_exact(before, @taps[index], channel(out, index, mix.size), heard)
+  } by {
+    resting_is_exact(before.state(), scene, channel(out, index, mix.size), @taps[index].state())
+  }
 }
 
 // Plays the chunk that begins at frame `start` of a block.
@@ -319,11 +316,9 @@ fn DelayLine.process_chunk(
 ) {
   require chunk.size <= chunk_frames and start + chunk.size <= block_size
   proved require out.size == @taps.size * block_size
-  spec heard = (old self).sound.recent()[chunk.size..] + chunk
   spec end = start + chunk.size
-  claim @sound.recent() == heard and @taps.size == old @taps.size
-  claim @show == old @show + chunk and @settings == old @settings
   spec scene = (old self).scene(chunk)
+  claim @show == old @show + chunk and @settings == old @settings and @taps.size == old @taps.size
   claim every index, before in old @taps {
     before.state()
       .performs(scene, channel(out, index, block_size)[start..end], @taps[index].state())
@@ -335,18 +330,10 @@ fn DelayLine.process_chunk(
     }
   }
 
-  claim every index, before in old @taps {
-    is_exact(before, @taps[index], channel(out, index, block_size)[start..end], heard)
-  }
-
   @sound.write(chunk)
   @quiet.listen(chunk)
   @show = proof_only(@show + chunk)
   for current in 0..@taps.size {
-    invariant every index, before in (old @taps)[..current] {
-      is_exact(before, @taps[index], channel(out, index, block_size)[start..end], heard)
-    }
-
     invariant every index, before in (old @taps)[..current] {
       before.state()
         .performs(scene, channel(out, index, block_size)[start..end], @taps[index].state())
@@ -381,13 +368,11 @@ fn play(
   proved require scene.now + out.size == scene.mix.size and holds_newest(sound, scene.mix)
   proved require holds_runs(quiet_runs, scene.mix, scene.mix.size - 1, scene.pace.quiet_level)
   claim tap.stays_within(limits.longest) and tap.fades_by(limits)
-  claim is_exact(old tap, tap, out, sound)
   claim (old tap).state().performs(scene, out, tap.state())
 
   var done: Size = 0
   while done < out.size {
     invariant tap.stays_within(limits.longest) and tap.fades_by(limits)
-    invariant is_exact(old tap, tap, out[..done], sound[..sound.size - out.size + done])
     invariant (old tap).state().performs(scene, out[..done], tap.state())
     decreases out.size - done
 
