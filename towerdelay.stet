@@ -15,9 +15,11 @@ import ./core/quiet { QuietRuns }
 import ./core/ring { Ring }
 import ./core/tap as taps { Countdown, Limits, Tap }
 import ./rules/blocks { later_sound_is_unread, parts_join }
-import ./rules/motion { Pace, Scene }
+import ./rules/motion { Pace, Scene, is_in_range }
 import ./rules/passages { holds_runs }
-import ./rules/promises { resting_is_exact }
+import ./rules/promises {
+  is_busy, large_corrections_wait, resting_is_exact, small_corrections_glide, time_passes,
+}
 import ./rules/sound { holds_newest }
 import ./rules/units { frames_of, ticks_of, ticks_per_sample }
 
@@ -272,6 +274,12 @@ pub fn DelayLine.process(edit self, mix: [i32], edit out: [i32]) {
     before.state().performs(scene, channel(out, index, mix.size), @taps[index].state())
   }
 
+  // So every tap keeps to the caller's glide limit, and to its deadline.
+  claim every index, before in old @taps {
+    @settings.keeps_glide_limit(before, @taps[index], mix.size)
+      and @settings.keeps_deadline(before, @taps[index], scene, mix.size)
+  }
+
   var start: Size = 0
   while start < mix.size {
     invariant @show == old @show + mix[..start] and @settings == old @settings
@@ -296,6 +304,13 @@ pub fn DelayLine.process(edit self, mix: [i32], edit out: [i32]) {
     }
 
     start = end
+  }
+
+  prove every index, before in old @taps {
+    @settings.keeps_glide_limit(before, @taps[index], mix.size)
+      and @settings.keeps_deadline(before, @taps[index], scene, mix.size)
+  } by {
+    rules_keep_limits(@settings, before, @taps[index], scene, mix.size)
   }
 
   prove holds_newest(heard, @show)
@@ -512,6 +527,61 @@ spec fn Settings.has_aimed(
 ) -> Bool {
   from_samples(samples) is some(target)
     and after.state() == before.state().aimed(target, frames_of(deadline, @sample_rate), @pace())
+}
+
+// A small correction moves toward its target and never past it, no faster than `glide_ppm`. Nor is
+// it slower, but for the rounding of each step to a tick. It begins no crossfade.
+spec fn Settings.keeps_glide_limit(self, before: Tap, after: Tap, frames: Int) -> Bool {
+  moved = (after.delay - before.delay).abs()
+  if @is_small(before) {
+    min(before.delay, before.target) <= after.delay <= max(before.delay, before.target)
+      and moved * 1_000_000 <= frames * @glide_ppm * ticks_per_sample
+      and if before.fade is none {
+        after.fade is none
+          and (after.delay == before.target
+            or (moved + frames) * 1_000_000 >= frames * @glide_ppm * ticks_per_sample)
+      }
+  }
+}
+
+// A large correction never glides. It waits while the music plays, until its countdown runs out,
+// and no longer, unless an earlier crossfade has to end first.
+spec fn Settings.keeps_deadline(self, before: Tap, after: Tap, scene: Scene, frames: Int) -> Bool {
+  after.target == before.target
+    and after.due_in == max(before.due_in - frames, 0)
+    and if not @is_small(before) {
+      (after.delay == before.delay or after.delay == before.target)
+        and (if frames <= before.due_in and is_busy(before.state(), scene, frames) {
+          after.delay == before.delay
+        })
+        and (if frames > max(before.due_in, before.state().fade_left) {
+          after.delay == before.target
+        })
+    }
+}
+
+spec fn Settings.is_small(self, tap: Tap) -> Bool {
+  (tap.target - tap.delay).abs() * 1_000_000
+    <= @largest_glide.micros() * @sample_rate * ticks_per_sample
+}
+
+proof fn rules_keep_limits(settings: Settings, before: Tap, after: Tap, scene: Scene, frames: Int) {
+  require scene.pace == settings.pace() and is_in_range(before.state(), scene) and frames >= 0
+  require after.state() == before.state().after(scene, frames)
+  claim settings.keeps_glide_limit(before, after, frames)
+  claim settings.keeps_deadline(before, after, scene, frames)
+
+  time_passes(before.state(), scene, frames)
+  prove settings.is_small(before) == not before.state().is_large(scene.pace)
+  if settings.is_small(before) {
+    small_corrections_glide(before.state(), scene, frames)
+    step = scene.pace.glide_step
+    prove max(frames - before.state().fade_left, 0) * step <= frames * step
+    prove frames * step * 1_000_000 <= frames * settings.glide_ppm * ticks_per_sample
+    prove frames * (step + 1) * 1_000_000 >= frames * settings.glide_ppm * ticks_per_sample
+  } else {
+    large_corrections_wait(before.state(), scene, frames)
+  }
 }
 
 // If a tap was steady at a whole-sample delay, then it still is, and it played the sound exactly,
