@@ -1,0 +1,139 @@
+// The terms that a line's claims are written in. They start from the caller's own settings.
+
+part of towerdelay
+
+// The ranges that a line accepts.
+spec fn Settings.is_valid(self) -> Bool {
+  @sample_rate >= 1
+    and 1 <= frames_of(@longest_delay, @sample_rate) <= 1 << 24
+    and 1 <= @glide_ppm <= 999_999
+    and 0 <= ticks_of(@largest_glide, @sample_rate) <= ticks_per_sample << 24
+    and 1 <= frames_of(@crossfade, @sample_rate) <= 1 << 24
+    and @quiet_level >= 0
+}
+
+spec fn Settings.pace(self) -> Pace {
+  Pace {
+    glide_step: (@glide_ppm * ticks_per_sample).floor_div(1_000_000),
+    largest_glide: ticks_of(@largest_glide, @sample_rate),
+    fade_length: frames_of(@crossfade, @sample_rate),
+    quiet_level: @quiet_level,
+  }
+}
+
+// The show as this block is about to be played.
+spec fn DelayLine.scene(self, block: [i32]) -> Scene {
+  Scene { pace: @settings.pace(), mix: @show + block, now: @show.size }
+}
+
+spec fn Settings.gives(self, limits: Limits) -> Bool {
+  limits.longest == frames_of(@longest_delay, @sample_rate) * ticks_per_sample
+    and limits.keep(@pace())
+}
+
+spec fn Settings.has_room_for(self, samples: F64) -> Bool {
+  from_samples(samples) is some(delay)
+    and delay <= frames_of(@longest_delay, @sample_rate) * ticks_per_sample
+}
+
+// The time that sound takes to reach a tower, plus the tower's offset, in samples.
+spec fn Settings.delay_for(self, tower: Tower, celsius: F64) -> F64 {
+  speed = air.speed_of_sound(celsius) else 0.0
+  (tower.meters / speed + tower.offset.float_seconds()) * F64(@sample_rate)
+}
+
+spec fn Settings.can_place(self, towers: [Tower], celsius: F64) -> Bool {
+  -90.0 <= celsius <= 60.0 and every tower in towers {
+    tower.meters >= 0.0 and @has_room_for(@delay_for(tower, celsius))
+  }
+}
+
+// The tap has been given this delay and this deadline, and nothing else about it has changed.
+spec fn Settings.has_aimed(
+  self,
+  before: Tap,
+  after: Tap,
+  samples: F64,
+  deadline: Duration,
+) -> Bool {
+  from_samples(samples) is some(target)
+    and after.state() == before.state().aimed(target, frames_of(deadline, @sample_rate), @pace())
+}
+
+// A small correction moves toward its target and never past it, no faster than `glide_ppm`. Nor is
+// it slower, but for the rounding of each step to a tick. It begins no crossfade.
+spec fn Settings.keeps_glide_limit(self, before: Tap, after: Tap, frames: Int) -> Bool {
+  moved = (after.delay - before.delay).abs()
+  if @is_small(before) {
+    min(before.delay, before.target) <= after.delay <= max(before.delay, before.target)
+      and moved * 1_000_000 <= frames * @glide_ppm * ticks_per_sample
+      and if before.fade is none {
+        after.fade is none
+          and (after.delay == before.target
+            or (moved + frames) * 1_000_000 >= frames * @glide_ppm * ticks_per_sample)
+      }
+  }
+}
+
+// A large correction never glides. It waits while the music plays, until its countdown runs out,
+// and no longer, unless an earlier crossfade has to end first.
+spec fn Settings.keeps_deadline(self, before: Tap, after: Tap, scene: Scene, frames: Int) -> Bool {
+  after.target == before.target
+    and after.due_in == max(before.due_in - frames, 0)
+    and if not @is_small(before) {
+      (after.delay == before.delay or after.delay == before.target)
+        and (if frames <= before.due_in and is_busy(before.state(), scene, frames) {
+          after.delay == before.delay
+        })
+        and (if frames > max(before.due_in, before.state().fade_left) {
+          after.delay == before.target
+        })
+    }
+}
+
+spec fn Settings.is_small(self, tap: Tap) -> Bool {
+  (tap.target - tap.delay).abs() * 1_000_000
+    <= @largest_glide.micros() * @sample_rate * ticks_per_sample
+}
+
+proof fn rules_keep_limits(settings: Settings, before: Tap, after: Tap, scene: Scene, frames: Int) {
+  require scene.pace == settings.pace() and is_in_range(before.state(), scene) and frames >= 0
+  require after.state() == before.state().after(scene, frames)
+  claim settings.keeps_glide_limit(before, after, frames)
+  claim settings.keeps_deadline(before, after, scene, frames)
+
+  time_passes(before.state(), scene, frames)
+  prove settings.is_small(before) == not before.state().is_large(scene.pace)
+  if settings.is_small(before) {
+    small_corrections_glide(before.state(), scene, frames)
+    step = scene.pace.glide_step
+    prove max(frames - before.state().fade_left, 0) * step <= frames * step
+    prove frames * step * 1_000_000 <= frames * settings.glide_ppm * ticks_per_sample
+    prove frames * (step + 1) * 1_000_000 >= frames * settings.glide_ppm * ticks_per_sample
+  } else {
+    large_corrections_wait(before.state(), scene, frames)
+  }
+}
+
+// If a tap was steady at a whole-sample delay, then it still is, and it played the sound exactly,
+// that many samples late. `played` and `sound` end in the same frame.
+spec fn is_exact(before: Tap, after: Tap, played: [i32], sound: [i32]) -> Bool {
+  first = sound.size - played.size - before.delay / one_sample
+  if before.rests_on_a_sample() {
+    after.rests_on_a_sample()
+      and after.delay == before.delay
+      and first >= 0
+      and every k in 0..played.size { played[k] == sound[first + k] }
+  }
+}
+
+spec fn are_placed(placed: [Tap], delays: [F64]) -> Bool {
+  placed.size == delays.size and every index, tap in placed {
+    tap.delay == from_samples(delays[index]) and tap.target == tap.delay and tap.fade is none
+  }
+}
+
+// One tap's part of the output.
+spec fn channel(out: [i32], tap: Int, block_size: Int) -> [i32] {
+  out[tap * block_size..tap * block_size + block_size]
+}
