@@ -5,7 +5,7 @@
 
 pub module
 
-part rules/line
+part rules/laws, rules/line
 
 // A panic would silence the show. This also proves that every read is inside the ring.
 must not panic
@@ -23,7 +23,7 @@ import ./rules/promises {
   is_busy, large_corrections_wait, resting_is_exact, small_corrections_glide, time_passes,
 }
 import ./rules/sound { holds_newest }
-import ./rules/units { frames_of, ticks_of, ticks_per_sample }
+import ./rules/units { frames_of, is_near, ticks_of, ticks_per_sample }
 
 pub data Settings {
   sample_rate: Int = 48_000,
@@ -161,6 +161,7 @@ pub fn DelayLine.tap_count(self) -> Size { @taps.size }
 // in.
 pub fn DelayLine.delay(self, tap: Size) -> F64 {
   require tap < @tap_count()
+  claim is_near(@taps[tap].delay, result)
 
   to_samples(@taps[tap].delay)
 }
@@ -168,12 +169,20 @@ pub fn DelayLine.delay(self, tap: Size) -> F64 {
 // The delay that a tap was last asked for, in samples.
 pub fn DelayLine.target(self, tap: Size) -> F64 {
   require tap < @tap_count()
+  claim is_near(@taps[tap].target, result)
 
   to_samples(@taps[tap].target)
 }
 
 pub fn DelayLine.motion(self, tap: Size) -> Motion {
   require tap < @tap_count()
+  spec asked = @taps[tap]
+  claim match result {
+    :crossfading => asked.fade is not none
+    :waiting => asked.fade is none and not @settings.is_small(asked)
+    :gliding => asked.fade is none and @settings.is_small(asked) and asked.delay != asked.target
+    :steady => asked.fade is none and asked.delay == asked.target
+  }
 
   @taps[tap].motion(@limits)
 }
