@@ -1,14 +1,11 @@
 import random
 import towerdelay { DelayLine, Settings }
 import ./helpers { play, play_in_blocks }
-import ./plain { PlainTap, Rules }
+import ./pair { Pair }
 
 const tap_count = 3
 const longest = 40
 const quiet_level = 1000
-
-// Fixed point may differ from the exact curve by a quarter of a 24-bit sample's last bit.
-const tolerance = 64.0
 
 type Gap = Int where 0 <= it <= 6
 type Fade = Int where 1 <= it <= 300
@@ -19,8 +16,8 @@ data Rig { glide_ppm: Ppm, largest_glide: Gap, crossfade: Fade }
 
 type Step = play(List<i32>) | move(tap: Size, samples: F64, deadline: Int)
 
-fn Rig.line(self) -> DelayLine {
-  settings = Settings {
+fn Rig.settings(self) -> Settings {
+  Settings {
     sample_rate: 1000,
     longest_delay: longest * 1ms,
     glide_ppm: @glide_ppm,
@@ -28,19 +25,9 @@ fn Rig.line(self) -> DelayLine {
     crossfade: @crossfade * 1ms,
     quiet_level,
   }
-
-  DelayLine(List.filled(tap_count, 20.0), settings)
 }
 
-fn Rig.rules(self) -> Rules {
-  tick = 1.0 / F64(1 << 28)
-  Rules {
-    glide_step: (F64(@glide_ppm) / 1e6 / tick).floor() * tick,
-    largest_glide: F64(@largest_glide),
-    crossfade: @crossfade,
-    quiet_level,
-  }
-}
+fn Rig.line(self) -> DelayLine { DelayLine(List.filled(tap_count, 20.0), @settings()) }
 
 // Loud and quiet passages, with moves between them. The moves favor whole samples, and the two ends
 // of the ring.
@@ -68,27 +55,12 @@ fn any_show(seed: u32) -> List<Step> {
 }
 
 test "the line plays what the plain taps do" (rig: Rig, seed: u32) {
-  var line = rig.line(), mix = List<i32>()
-  var taps = List.filled(tap_count, PlainTap { delay: 20.0, target: 20.0 })
-  rules = rig.rules()
+  var pair = Pair(List.filled(tap_count, 20.0), rig.settings())
   for step in any_show(seed) {
     match step {
-      :move(tap, samples, deadline) => {
-        line.move(tap, samples, deadline * 1ms)
-        taps[tap].move(samples, mix.size + deadline, rules)
-      }
-      :play(block) => {
-        channels = play(edit line, block)
-        for frame, sample in block {
-          mix.push(sample)
-          for tap, played in channels {
-            expect (F64(played[frame]) - taps[tap].play(mix, rules)).abs() <= tolerance
-          }
-        }
-      }
+      :move(tap, samples, deadline) => pair.move(tap, samples, deadline * 1ms)
+      :play(block) => pair.play(block)
     }
-
-    for tap, plain_tap in taps { expect line.delay(tap) == plain_tap.delay }
   }
 }
 

@@ -12,6 +12,11 @@ pub data PlainTap {
   fade_left: Int = 0,
 }
 
+// In dry air, sound's speed goes as the root of the absolute temperature, from 331.3 m/s at 0 °C.
+pub fn travel_seconds(meters: F64, celsius: F64) -> F64 {
+  meters / 331.3 * (273.15 / (273.15 + celsius)).sqrt()
+}
+
 pub fn PlainTap.move(edit self, target: F64, due_at: Int, rules: Rules) {
   if not @has_far_to_go(rules) or due_at < @due_at { @due_at = due_at }
   @target = target

@@ -1,0 +1,75 @@
+// A real line beside plain taps. Each call is made on both, and checks that they still agree.
+import towerdelay { DelayLine, Settings, Tower }
+import ./helpers
+import ./plain { PlainTap, Rules }
+
+// Fixed point may differ from the exact curve by a quarter of a 24-bit sample's last bit.
+const tolerance = 64.0
+
+const tick = 1.0 / F64(1 << 28)
+
+pub type Pair {
+  pub readonly line: DelayLine,
+  sample_rate: Int,
+  rules: Rules,
+  taps: List<PlainTap>,
+  mix: List<i32> = [],
+}
+
+pub fn Pair.new(delays: [F64], settings: Settings) -> Pair {
+  rules = Rules {
+    glide_step: (F64(settings.glide_ppm) / 1e6 / tick).floor() * tick,
+    largest_glide: F64(settings.largest_glide.micros() * settings.sample_rate) / 1e6,
+    crossfade: settings.crossfade.micros() * settings.sample_rate / 1_000_000,
+    quiet_level: settings.quiet_level,
+  }
+
+  Pair {
+    line: DelayLine(delays, settings),
+    sample_rate: settings.sample_rate,
+    rules,
+    taps: delays.map(delay => PlainTap { delay, target: delay }),
+  }
+}
+
+pub fn Pair.move(edit self, tap: Size, samples: F64, deadline: Duration) {
+  @line.move(tap, samples, deadline)
+  @move_plain_tap(tap, samples, deadline)
+  @expect_same_delays()
+}
+
+pub fn Pair.align(edit self, towers: [Tower], celsius: F64, deadline: Duration) {
+  @line.align(towers, celsius, deadline)
+  for tap, tower in towers {
+    seconds = plain.travel_seconds(tower.meters, celsius) + F64(tower.offset.micros()) / 1e6
+    expect (@line.target(tap) - seconds * F64(@sample_rate)).abs() <= tick
+
+    // The two formulas may round to neighboring ticks, so the plain tap takes the one just checked.
+    @move_plain_tap(tap, @line.target(tap), deadline)
+  }
+
+  @expect_same_delays()
+}
+
+pub fn Pair.play(edit self, block: [i32]) {
+  channels = helpers.play(edit @line, block)
+  for frame, sample in block {
+    @mix.push(sample)
+    for tap, played in channels {
+      expect (F64(played[frame]) - @taps[tap].play(@mix, @rules)).abs() <= tolerance
+    }
+  }
+
+  @expect_same_delays()
+}
+
+fn Pair.move_plain_tap(edit self, tap: Size, samples: F64, deadline: Duration) {
+  due_at = @mix.size + deadline.micros() * @sample_rate / 1_000_000
+  @taps[tap].move(samples, due_at, @rules)
+}
+
+fn Pair.expect_same_delays(self) {
+  for tap, plain_tap in @taps {
+    expect @line.delay(tap) == plain_tap.delay and @line.target(tap) == plain_tap.target
+  }
+}
