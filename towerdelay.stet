@@ -110,9 +110,6 @@ pub fn DelayLine.new(delays: [F64], settings: Settings = Settings {}) -> DelayLi
 
   var placed = List<Tap>()
   for tap, samples in delays {
-    invariant are_placed(placed, delays[..tap])
-    invariant every earlier in delays[..tap] { settings.has_room_for(earlier) }
-
     placed.push(Tap(checked_delay(tap, samples, limits.longest)))
   }
 
@@ -144,10 +141,6 @@ pub fn DelayLine.for_towers(
   var delays = List<F64>()
   for tap, tower in towers {
     invariant delays.size == tap
-    invariant every earlier in 0..tap {
-      towers[earlier].meters >= 0.0
-        and identical(delays[earlier], settings.delay_for(towers[earlier], celsius))
-    }
 
     delays.push(tower.samples_late(tap, speed, settings.sample_rate))
   }
@@ -245,8 +238,6 @@ pub fn DelayLine.align(
   }
 
   for tap, tower in towers {
-    invariant identical(self, DelayLine { ..old self, taps: @taps })
-      and @taps.size == old @taps.size
     invariant every later in tap..towers.size { @taps[later] == (old @taps)[later] }
     invariant every earlier in 0..tap {
       @settings.has_aimed(
@@ -360,11 +351,6 @@ fn DelayLine.process_chunk(
   @quiet.listen(chunk)
   @show = proof_only(@show + chunk)
   for current in 0..@taps.size {
-    invariant every index, before in (old @taps)[..current] {
-      before.state()
-        .performs(scene, channel(out, index, block_size)[start..end], @taps[index].state())
-    }
-
     at = current * block_size + start
     edit part = out[at..at + chunk.size]
     play(

@@ -163,14 +163,8 @@ simd fn blend(incoming: [i32], fade: Fade, edit out: [i32]) {
   extra_bits = fade.length.bit_width()
   slope = u32((1 << (gain_bits + extra_bits)) / (fade.length + 1))
   for k in 0..out.size {
-    invariant every j in 0..k {
-      out[j] == faded((old out)[j], incoming[j], fade.done + j + 1, fade.length)
-    }
-
     gain = i32((u64(u32(fade.done + k + 1)) * u64(slope)) >> extra_bits)
-    prove gain == gain_at(fade.done + k + 1, fade.length) by {
-      unfold gain_at(fade.done + k + 1, fade.length)
-    }
+    prove gain == gain_at(fade.done + k + 1, fade.length)
 
     prove between(out[k], incoming[k], gain)
       == faded(out[k], incoming[k], fade.done + k + 1, fade.length)

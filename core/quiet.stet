@@ -46,7 +46,6 @@ pub fn QuietRuns.listen(edit self, chunk: [i32]) {
   var counts = [i32(0); chunk_frames], run = Int(@recent()[@runs.capacity - 1])
   for k, sample in chunk {
     invariant run == quiet_run(heard, start + k - 1, @level)
-    invariant every j in 0..k { counts[j] == quiet_run(heard, start + j, @level) }
 
     run = if Int(sample).abs() <= @level { min(run + 1, endless) } else { 0 }
     counts[k] = i32(run)

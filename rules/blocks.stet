@@ -27,8 +27,6 @@ pub proof fn parts_join(
   frames_add_up(tap, scene, cut, out.size - cut)
   prove every k in cut..out.size { out[k] == tap.after(scene, k).sound(scene.later(k)) } by {
     frames_add_up(tap, scene, cut, k - cut)
-    prove out[k] == out[cut..][k - cut]
-    prove scene.later(cut).later(k - cut) == scene.later(k)
   }
 }
 

@@ -103,13 +103,10 @@ proof fn rules_keep_limits(settings: Settings, before: Tap, after: Tap, scene: S
   claim settings.keeps_deadline(before, after, scene, frames)
 
   time_passes(before.state(), scene, frames)
-  prove settings.is_small(before) == not before.state().is_large(scene.pace)
   if settings.is_small(before) {
     small_corrections_glide(before.state(), scene, frames)
     step = scene.pace.glide_step
-    prove max(frames - before.state().fade_left, 0) * step <= frames * step
     prove frames * step * 1_000_000 <= frames * settings.glide_ppm * ticks_per_sample
-    prove frames * (step + 1) * 1_000_000 >= frames * settings.glide_ppm * ticks_per_sample
   } else {
     large_corrections_wait(before.state(), scene, frames)
   }

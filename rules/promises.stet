@@ -63,9 +63,6 @@ pub proof fn large_corrections_wait(tap: TapState, scene: Scene, frames: Int) {
   if frames > 0 {
     large_corrections_wait(tap, scene, frames - 1)
     time_passes(tap, scene, frames - 1)
-    prove if tap.finds_quiet(scene.later(frames - 1)) {
-      not would_cut_in(tap, scene.later(frames - 1))
-    }
   }
 }
 

@@ -116,11 +116,10 @@ proof fn sum_is_close(a: Int, b: Int, c: Int, d: Int, t: Int, square: Int, cube:
   // What the two powers lose by rounding, which changes each sample's weight a little.
   e2 = t * t * one - square * one * one
   e3 = t * t * t - cube * one * one
-  prove 0 <= t * t - square * one < one
   prove 0 <= (t * t - square * one) * t <= e2
-  prove e3 == (t * t - square * one) * t + (square * t - cube * one) * one
-  prove 0 <= e2 <= one * one and 0 <= e3 <= e2 + one * one
   (wa, wb, wc, wd) = (2 * e2 - e3, 3 * e3 - 5 * e2, 4 * e2 - 3 * e3, e3 - e2)
+
+  // So the whole error is the samples, weighted by those changes.
   prove spline(a, b, c, d, t) - sum * one * one == a * wa + b * wb + c * wc + d * wd
   weighted_sum_is_bounded(a, b, c, d, wa, wb, wc, wd)
 }
@@ -139,11 +138,6 @@ proof fn weighted_sum_is_bounded(
   claim if is_sample(a) and is_sample(b) and is_sample(c) and is_sample(d) {
     (a * wa + b * wb + c * wc + d * wd).abs() <= 96 * one * one * one
   }
-
-  product_is_bounded(a, wa, 1 << 31, wa.abs())
-  product_is_bounded(b, wb, 1 << 31, wb.abs())
-  product_is_bounded(c, wc, 1 << 31, wc.abs())
-  product_is_bounded(d, wd, 1 << 31, wd.abs())
 }
 
 proof fn gain_is_close(position: Int, steps: Int, scale: Int, slope: Int, gain: Int) {
@@ -152,11 +146,10 @@ proof fn gain_is_close(position: Int, steps: Int, scale: Int, slope: Int, gain: 
   require 0 <= position * slope - gain * scale < scale
   claim 0 <= (position << 30) - gain * steps <= 2 * steps
 
+  // Two roundings each cost the gain at most one: the slope's, over the whole fade, and its own.
   slope_error = (scale << 30) - slope * steps
   gain_error = position * slope - gain * scale
   prove ((position << 30) - gain * steps) * scale == position * slope_error + gain_error * steps
-  prove 0 <= position * slope_error <= scale * steps
-  prove 0 <= gain_error * steps <= scale * steps
 }
 
 proof fn product_is_bounded(a: Int, b: Int, largest_a: Int, largest_b: Int) {

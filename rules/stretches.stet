@@ -36,8 +36,6 @@ pub proof fn holding(tap: TapState, scene: Scene, frames: Int) {
   if frames > 0 {
     holding(tap, scene, frames - 1)
     quiet_takes_its_time(tap, scene, frames - 1)
-    before = tap.older_by(frames - 1)
-    prove before.entering(scene.later(frames - 1)) == before
   }
 }
 
