@@ -13,3 +13,9 @@ test "a delay survives a trip through a float" (delay: Delay) {
 expect from_duration(2ms, 48_000) == 96 * one_sample
 expect from_duration(5ms, 44_100) == 220 * one_sample + one_sample / 2
 expect from_duration(-1us, 48_000) is none
+
+// The proofs only get within a few ticks of this, and a tap has to be on a sample to be exact.
+test "every whole number of samples is a delay with no fraction" {
+  set_time_limit(120s)
+  for samples in 1..=max_samples { expect from_samples(F64(samples)) == samples * one_sample }
+}
