@@ -20,6 +20,7 @@
 - A correction is measured from where the tap is now, or from where its crossfade will leave it. A tap that's waiting stays where it is.
 - A deadline is counted in frames processed, and not by the clock. Lengths of time are rounded down to whole frames, except for `largest_glide` and a tower's `offset`.
 - A new large correction keeps the deadline of one that's already waiting, if that's sooner. A small one ends the wait. A deadline of zero or less is due at once.
+- Delays are rounded to the nearest 2^-28 of a sample, and a glide's step is rounded down to one.
 - A crossfade is linear, and is never cut short. A correction that falls due during one begins as it ends.
-- A temperature below -90 °C or above 60 °C is refused, as a broken sensor's.
+- A temperature below -90 °C or above 60 °C is refused, as a broken sensor's. A sensor that reads in Fahrenheit is believed at 60 °F and below.
 - A peak between two samples that would pass full scale is clipped.
