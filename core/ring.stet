@@ -15,7 +15,9 @@ pub fn Ring.new(capacity: Capacity, filler: i32) -> Ring {
   claim result.capacity == capacity
   claim every value in result.recent() { value == filler }
 
-  Ring { capacity, slots: List.filled(2 * capacity, filler), oldest: 0 }
+  // This writes every slot. `List.filled` doesn't write zeros, which would leave the system to find
+  // the memory during the show. bench/paging.stet checks that.
+  Ring { capacity, slots: List.filled_by(2 * capacity, _ => filler), oldest: 0 }
 }
 
 // The newest values, oldest first.
