@@ -6,17 +6,27 @@ Add it to a program with `stet add PATH/TO/THIS/FOLDER festival/towerdelay`.
 ```stet
 import festival/towerdelay { DelayLine, Tower }
 
-fn main() {
-  towers = [Tower { meters: 60.0 }, Tower { meters: 140.0, offset: 10ms }]
-  var line = DelayLine.for_towers(towers, celsius: 31.0)
-  var mix = [i32(0); 128], out = [i32(0); 2 * 128]
+const towers = [Tower { meters: 60.0 }, Tower { meters: 140.0, offset: 10ms }]
 
-  // For each block of audio. The first tower's part is out[..128], and the second's is out[128..].
+// Call this on the audio thread for each block, with the thermometer's reading if there's a new one.
+fn play_block(edit line: DelayLine, mix: [i32], edit out: [i32], reading: F64?) {
+  claim never allocates
+  claim never frees
+
   line.process(mix, edit out)
 
-  // Between blocks, whenever the thermometer reports. A bad reading changes nothing.
-  line.align(towers, celsius: 27.5, deadline: 20s) catch problem { Log.line("{problem}") }
+  // A bad reading changes nothing.
+  if reading is some(celsius) {
+    line.align(towers, celsius, deadline: 20s) catch problem { Log.line("{problem}") }
+  }
+}
 
+fn main() {
+  var line = DelayLine.for_towers(towers, celsius: 31.0)
+
+  // The first tower's part is out[..128], and the second's is out[128..].
+  var mix = [i32(0); 128], out = [i32(0); 2 * 128]
+  play_block(edit line, mix, edit out, reading: 27.5)
   Console.print("{line.motion(0).name}, {line.motion(1).name}")  // gliding, waiting
 }
 ```
