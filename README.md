@@ -4,21 +4,23 @@ A multi-tap delay ring that keeps distant loudspeaker towers in time with the st
 Add it to a program with `stet add PATH/TO/THIS/FOLDER festival/towerdelay`.
 
 ```stet
-import festival/towerdelay { DelayLine, Tower }
+import festival/towerdelay { DelayLine, Problem, Tower }
 
 const towers = [Tower { meters: 60.0 }, Tower { meters: 140.0, offset: 10ms }]
 
-// Call this on the audio thread for each block, with the thermometer's reading if there's a new one.
-fn play_block(edit line: DelayLine, mix: [i32], edit out: [i32], reading: F64?) {
+// Call this on the audio thread for each block, with the thermometer's reading if it's new.
+fn play_block(edit line: DelayLine, mix: [i32], edit out: [i32], reading: F64?) -> Problem? {
   claim never allocates
   claim never frees
 
   line.process(mix, edit out)
 
-  // A bad reading changes nothing.
+  // A bad reading changes nothing. Don't log it here, since that allocates and can block.
   if reading is some(celsius) {
-    line.align(towers, celsius, deadline: 20s) catch problem { Log.line("{problem}") }
+    line.align(towers, celsius, deadline: 20s) catch problem { return problem }
   }
+
+  none
 }
 
 fn main() {
@@ -26,8 +28,12 @@ fn main() {
 
   // The first tower's part is out[..128], and the second's is out[128..].
   var mix = [i32(0); 128], out = [i32(0); 2 * 128]
-  play_block(edit line, mix, edit out, reading: 27.5)
-  Console.print("{line.motion(0).name}, {line.motion(1).name}")  // gliding, waiting
+  refused = play_block(edit line, mix, edit out, reading: 27.5)
+  (near, far) = (line.motion(0), line.motion(1))
+
+  // A real program passes these to another thread to report.
+  if refused is some(problem) { Log.line("{problem}") }
+  Console.print("{near.name}, {far.name}")  // gliding, waiting
 }
 ```
 
