@@ -9,6 +9,9 @@ pub type GlideStep = Int where 0 < it < one_sample
 pub type FadeLength = Int where 1 <= it <= max_samples
 pub type Countdown = Int where 0 <= it
 
+// A stretch is never empty, so a loop over stretches ends.
+pub type StretchLength = Size where it > 0
+
 // The rules that all of a line's taps move by.
 pub data Limits {
   // The longest delay that the ring has room for.
@@ -30,11 +33,11 @@ pub data Fade { from: Delay, done: Size, length: FadeLength } where done < lengt
 // Some frames in which a tap does just one thing. A glide takes its first step before its first
 // frame.
 pub type Stretch =
-  | steady(frames: Size, delay: Delay)
-  | glide(frames: Size, from: Delay, step: Int)
-  | crossfade(frames: Size, fade: Fade, to: Delay)
+  | steady(frames: StretchLength, delay: Delay)
+  | glide(frames: StretchLength, from: Delay, step: Int)
+  | crossfade(frames: StretchLength, fade: Fade, to: Delay)
 
-pub fn Stretch.frames(self) -> Size {
+pub fn Stretch.frames(self) -> StretchLength {
   match self {
     :steady(frames, _) | :glide(frames, _, _) | :crossfade(frames, _, _) => frames
   }
@@ -74,12 +77,12 @@ pub fn Tap.aim(edit self, target: Delay, deadline: Countdown, limits: Limits) {
 // `quiet_runs` ends with the first of those frames.
 pub fn Tap.advance(
   edit self,
-  frames: Size,
+  frames: StretchLength,
   limits: Limits,
   quiet_runs: [i32],
   scene: ProofOnly<Scene>,
 ) -> Stretch {
-  require frames > 0 and whole_samples(@delay) <= quiet_runs.size
+  require whole_samples(@delay) <= quiet_runs.size
   proved require limits.keep(scene.pace) and scene.pace.quiet_level >= 0 and @fades_by(limits)
   proved require holds_runs(quiet_runs, scene.mix, scene.now, scene.pace.quiet_level)
   spec before = old self
@@ -178,7 +181,7 @@ fn Tap.frames_short_of_quiet(self, fade_length: FadeLength, quiet_runs: [i32]) -
 }
 
 // Takes as many equal steps as fit. What's left at the end is one shorter step.
-fn Tap.glide(edit self, frames: Size, largest_step: GlideStep) -> Stretch {
+fn Tap.glide(edit self, frames: StretchLength, largest_step: GlideStep) -> Stretch {
   require @delay != @target
 
   from = @delay
@@ -190,13 +193,13 @@ fn Tap.glide(edit self, frames: Size, largest_step: GlideStep) -> Stretch {
   :glide(steps, from, step)
 }
 
-fn Tap.begin_fade(edit self, frames: Size, length: FadeLength) -> Stretch {
+fn Tap.begin_fade(edit self, frames: StretchLength, length: FadeLength) -> Stretch {
   fade = Fade { from: @delay, done: 0, length }
   @delay = @target
   @continue_fade(frames, fade)
 }
 
-fn Tap.continue_fade(edit self, frames: Size, fade: Fade) -> Stretch {
+fn Tap.continue_fade(edit self, frames: StretchLength, fade: Fade) -> Stretch {
   played = min(frames, fade.length - fade.done)
   done = fade.done + played
   @fade = if done < fade.length { Fade { ..fade, done } } else { none }
