@@ -67,6 +67,21 @@ test "a tower that can't be placed is refused" {
   ) fails :delay_out_of_range(0)
 }
 
+test "every call's refusal names the tap at fault" {
+  tap = each(0..3)
+  good = List.filled(3, Tower { meters: 50.0 })
+  var line = DelayLine.for_towers(good, celsius: 30.0), bad = copy good
+
+  bad[tap].meters = -1.0
+  expect DelayLine.for_towers(bad, celsius: 30.0) fails :bad_distance(tap)
+  expect line.align(bad, celsius: 30.0) fails :bad_distance(tap)
+
+  bad[tap].meters = each(0.0, 1000.0)
+  expect DelayLine.for_towers(bad, celsius: 30.0) fails :delay_out_of_range(tap)
+  expect line.align(bad, celsius: 30.0) fails :delay_out_of_range(tap)
+  expect line.move(tap, each(0.0, 1e6)) fails :delay_out_of_range(tap)
+}
+
 test "a line isn't made from a bad reading" {
   expect DelayLine.for_towers(towers, celsius: 86.0) fails :bad_temperature
 }
