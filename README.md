@@ -101,7 +101,8 @@ That a tap exists, and that `out` and `towers` are the right size.
 - The defaults in the tables above.
 - Which `Problem` a refusal gives, and its message.
 - That the speed of sound matches the published table for dry air.
+- The losses at 10 and 15 kHz.
 
 As a check on the rules themselves, random shows are compared with a plain floating-point model, to a quarter of a 24-bit sample's last bit. They run at 1 to 192 kHz, with `move` and `align`, and one evening runs on the default settings. A script runs the longest ring and 64 towers.
 
-The speeds and the losses at 10 and 15 kHz aren't checked by any test. It hasn't been run on a real sound system, and nobody has listened to it.
+The speeds aren't checked by any test. It hasn't been run on a real sound system, and nobody has listened to it.

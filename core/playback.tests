@@ -40,6 +40,20 @@ test "a 1 kHz tone at 48 kHz is within -80 dB of the true delayed tone" (t: Frac
   }
 }
 
+fn power(samples: [i32]) -> F64 { samples.sum(sample => F64(sample) * F64(sample)) }
+
+// How much quieter a tone is at 48 kHz for being played between samples.
+fn decibels_lost(kilohertz: F64, t: Fraction) -> F64 {
+  history = List.filled_by(60, k => i32(kilohertz_tone(kilohertz * F64(k)).to_int() else never))
+  10.0 * (power(history[..48]) / power(played(history, 10 * one_sample + t, 48))).log10()
+}
+
+test "the treble lost is worst halfway between samples, and is the README's" (t: Fraction) {
+  (kilohertz, stated) = each((10.0, "0.5"), (15.0, "2.5"))
+  expect decibels_lost(kilohertz, half).to_fixed(1) == stated
+  expect decibels_lost(kilohertz, t) <= decibels_lost(kilohertz, half) + 1e-6
+}
+
 test "a crossfade of any length is a straight line to its last frame" {
   length = each(1, 2, 511, 512, 2400, 4800, 96_000, (1 << 20) + 1, max_samples - 1, max_samples)
   done = each(0, length / 3, length / 2, length - 1)
