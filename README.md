@@ -78,20 +78,20 @@ bench/main.stet times 64 towers at 96 kHz, in blocks of 128 frames. On one core 
 ## What's proved
 These hold for every sample rate, setting, number of towers and size of block. They're stated from the caller's own settings and deadlines, and of the whole mix since the line was made.
 
-- **Exact taps.** A steady tap at a whole-sample delay plays the mix bit for bit, whatever the other taps do.
+- **Exact taps.** A steady tap at a whole-sample delay plays the mix bit for bit, whatever the other taps do. A tower that's placed by its distance is nearly always between samples, so this seldom applies to it.
 - **No stale sound.** Every sample that a tap plays is made from the mix at that tap's delay, or from the silence before the mix. None comes from sound that's overwritten or still to come.
 - **Glides.** A correction of up to `largest_glide` moves toward its target and never past it, and begins no crossfade. Once any earlier crossfade has ended, it goes at `glide_ppm`, rounded down to 2^-28 of a sample in each frame, and never faster.
-- **Deadlines.** A larger correction never glides. Its crossfade begins at the first quiet passage or at the stated deadline, whichever is sooner, or else as an earlier crossfade ends. A new large correction can't put that deadline off.
-- **Quiet.** A crossfade that begins before its deadline plays, skips and repeats no sample of the mix over `quiet_level`, of those that had arrived when it began. A tower whose delay is shorter than the crossfade also plays some that hadn't, and those may be loud.
+- **Deadlines.** A larger correction never glides. Its crossfade begins at the first quiet passage or at the stated deadline, whichever is sooner, or else as an earlier crossfade ends. A passage has to be as long as the crossfade and the jump together, plus three samples. A new large correction can't put the deadline off, but a small one cancels it.
+- **Quiet.** A crossfade that begins before its deadline plays, skips and repeats no sample of the mix over `quiet_level`, of those that had arrived when it began. A tower whose old or new delay is shorter than the crossfade also plays some that hadn't, and those may be loud.
 - **The sound.** Between samples, a tap is within 49 of the exact Catmull-Rom curve, clipped at full scale. A crossfade of any length is within 9 of the straight line between its two sides. The last bit of a 24-bit sample is 256.
 - **Blocks.** Cutting a block in two changes no bit of the output, and no tap's motion.
 - **Towers.** `for_towers` and `align` give each tap its own tower's distance divided by the speed of sound, plus its offset. That speed is 331.3 m/s at 0 °C, and goes as the root of the absolute temperature. `align` gives each tap the stated deadline, as `move` does, and `move` leaves the other taps alone.
 - **Refusals.** Making a line, `move` and `align` succeed just when the settings, temperature, distances and delays are in range. A `move` or an `align` that's refused changes nothing.
-- **Real time.** `process`, `move` and `align` never allocate or free memory. `process` always ends, and nothing panics except on the caller's bugs above.
+- **Real time.** `process`, `move` and `align` never allocate or free heap memory. `process` always ends, and nothing panics except on the caller's bugs above.
 
 Where the proofs stop:
-- A tower's delay is its formula in floating point. Converting a delay to fixed point and back is proved to within 2e-8 of a sample, so what happens closer than that to a limit is only tested. So is that a whole number converts exactly, though the test tries them all.
-- The compiler checks allocation in this package's native build, and not in an importer's program or in JavaScript.
+- A tower's delay is its formula in floating point. Converting a delay to or from fixed point is proved to within 2e-8 of a sample, so what happens closer than that to a limit is only tested. So is that a whole number converts exactly, though the test tries them all.
+- The compiler checks allocation in this package's native build. To check it in your own program, claim it as the example does. A JavaScript build isn't checked, and its inner loops use BigInts, so expect it to allocate.
 - The rules for each frame are in rules/motion.stet and rules/sound.stet, and `process` is proved to follow them. Whether they're the right rules for a show is for a listener to judge.
 
 ## What's checked at run time
@@ -102,7 +102,8 @@ That a tap exists, and that `out` and `towers` are the right size.
 - Which `Problem` a refusal gives, and its message.
 - That the speed of sound matches the published table for dry air.
 - The losses at 10 and 15 kHz.
+- That a new line already has all its pages of memory. bench/paging.stet checks that on Linux, and is run by hand. The package doesn't lock them, so the system may still swap them out.
 
-As a check on the rules themselves, random shows are compared with a plain floating-point model, to a quarter of a 24-bit sample's last bit. They run at 1 to 192 kHz, with `move` and `align`, and one evening runs on the default settings. A script runs the longest ring and 64 towers.
+As a check on the rules themselves, random shows are compared with a plain floating-point model, to a quarter of a 24-bit sample's last bit. They run at 1 to 192 kHz, with `move` and `align`, and one evening runs on the default settings. One script runs the longest ring and 64 towers, and another proves and runs the example above.
 
 The speeds aren't checked by any test. It hasn't been run on a real sound system, and nobody has listened to it.
