@@ -20,7 +20,7 @@ import ./rules/blocks { later_sound_is_unread, parts_join }
 import ./rules/motion { Pace, Scene, is_in_range }
 import ./rules/passages { holds_runs }
 import ./rules/promises {
-  is_busy, large_corrections_wait, resting_is_exact, small_corrections_glide, time_passes,
+  early_fades_stay_quiet, fades_quietly, is_busy, large_corrections_wait, resting_is_exact, small_corrections_glide, time_passes,
 }
 import ./rules/sound { holds_newest }
 import ./rules/units { frames_of, is_near, ticks_of, ticks_per_sample }
@@ -280,6 +280,11 @@ pub fn DelayLine.process(edit self, mix: [i32], edit out: [i32]) {
   claim every index, before in old @taps {
     @settings.keeps_glide_limit(before, @taps[index], mix.size)
       and @settings.keeps_deadline(before, @taps[index], scene, mix.size)
+  }
+
+  // The crowd never hears a crossfade over the music, unless its deadline has come.
+  claim every before in old @taps { fades_quietly(before.state(), scene, mix.size) } by {
+    early_fades_stay_quiet(before.state(), scene, mix.size)
   }
 
   var start: Size = 0

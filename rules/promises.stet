@@ -1,6 +1,7 @@
 // What the frame-by-frame rules come to over a whole block. `process` claims these in the caller's
 // own terms, so a slip in rules/motion.stet that would harm a show is caught too.
 import ./motion { Scene, TapState, is_in_range }
+import ./passages { is_quiet }
 import ./sound { sample_at }
 import ./stretches { holding }
 import ./units { ticks_per_sample }
@@ -77,5 +78,35 @@ spec fn would_cut_in(tap: TapState, scene: Scene) -> Bool {
   newest = scene.now + scene.pace.fade_length - 1 - min(tap.delay, tap.target) / ticks_per_sample
   any frame in oldest..min(newest, scene.now) + 1 {
     sample_at(scene.mix, frame).abs() > scene.pace.quiet_level
+  }
+}
+
+pub proof fn early_fades_stay_quiet(tap: TapState, scene: Scene, frames: Int) {
+  require is_in_range(tap, scene)
+  claim fades_quietly(tap, scene, frames)
+
+  prove every k in 0..min(frames, tap.due_in) {
+    begins_no_loud_fade(tap.after(scene, k), scene.later(k))
+  } by {
+    time_passes(tap, scene, k)
+  }
+}
+
+// No crossfade that begins in the next frames, and before its deadline, meets any loud sound.
+pub spec fn fades_quietly(tap: TapState, scene: Scene, frames: Int) -> Bool {
+  every k in 0..min(frames, tap.due_in) {
+    begins_no_loud_fade(tap.after(scene, k), scene.later(k))
+  }
+}
+
+// If a crossfade begins now, all that it will play, skip or repeat is quiet, as are the neighbors
+// that interpolation reads. All of that has arrived, so it doesn't matter what the band does next.
+spec fn begins_no_loud_fade(tap: TapState, scene: Scene) -> Bool {
+  begun = tap.entering(scene)
+  last_frame = scene.now + begun.fade_left - 1
+  oldest = scene.now - max(begun.fading_from, begun.delay) / ticks_per_sample - 2
+  newest = last_frame - min(begun.fading_from, begun.delay) / ticks_per_sample + 1
+  if tap.fade_left == 0 and begun.fade_left > 0 {
+    newest <= scene.now and is_quiet(scene.mix, oldest, newest, scene.pace.quiet_level)
   }
 }

@@ -1,3 +1,4 @@
+import random
 import towerdelay { DelayLine, Settings }
 import ./helpers { delayed, play, play_in_blocks, silence }
 
@@ -57,6 +58,29 @@ test "a crossfade in a gap leaves every loud sample exact" {
   played = play_in_blocks(edit line, mix, each(1, 50, 618))[0]
   expect played[200..309] == delayed(mix, 200)[200..309]
   expect played[309..] == delayed(mix, 205)[309..]
+}
+
+type Frames = Int where 1 <= it <= 60
+
+// Every move here is large and no deadline comes, so the crowd should hear each loud sample just as
+// it was played. The band may come back in any frame, and a move may come during a crossfade.
+test "until a deadline, no loud sample is doubled, lost or faded" (crossfade: Frames, seed: u32) {
+  farthest = 2 * crossfade
+  rig = Settings { ..settings, largest_glide: 0s, crossfade: crossfade * 1ms }
+  var rng = random.new(seed), line = DelayLine([1.0], rig)
+  var mix = List<i32>(), played = List<i32>()
+  for _ in 0..20 {
+    phrase = loud(1 + rng.below(20)) + murmur(rng.below(4 * crossfade))
+    for block in phrase.chunks(1 + rng.below(phrase.size)) {
+      if rng.chance(0.5) { line.move(0, F64(1 + rng.below(farthest)), deadline: 1h) }
+      played.extend(play(edit line, block)[0])
+    }
+
+    mix.extend(phrase)
+  }
+
+  played.extend(play(edit line, silence(farthest))[0])
+  expect played.filter(sample => sample > 100) == mix.filter(sample => sample > 100)
 }
 
 test "a move before the show begins is made at once" {
