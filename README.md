@@ -60,8 +60,10 @@ A bad setting, distance, temperature or delay fails with a `Problem`. A tap that
 | `longest_delay` | 2 s | A delay can be from one sample up to this. It takes 16 bytes a sample, and can be up to 2^24 samples. |
 | `glide_ppm` | 250 | The fastest glide, in samples for each million frames, from 1 to 999,999. 250 takes 4 s for each millisecond, and bends the pitch by under half a cent. |
 | `largest_glide` | 2 ms | A correction of more than this is large. |
-| `crossfade` | 50 ms | How long a crossfade takes, from one sample to 2^24. |
+| `crossfade` | 50 ms | How long a full crossfade takes, from one sample to 2^24. |
 | `quiet_level` | -40 dBFS | The largest sample that counts as quiet. |
+
+A near tower can't see a full crossfade ahead. So one that begins before its deadline has no more frames than there are whole samples in the shorter of its old and new delays. One that begins at or after its deadline keeps its full length.
 
 Between samples, a tap uses a four-point cubic in fixed point. At worst, halfway between two samples at 48 kHz, that loses 0.5 dB at 10 kHz and 2.5 dB at 15 kHz. NOTES.md has the finer rules.
 
@@ -81,8 +83,8 @@ These hold for every sample rate, setting, number of towers and size of block. T
 - **Exact taps.** A steady tap at a whole-sample delay plays the mix bit for bit, whatever the other taps do. A tower that's placed by its distance is nearly always between samples, so this seldom applies to it.
 - **No stale sound.** Every sample that a tap plays is made from the mix at that tap's delay, or from the silence before the mix. None comes from sound that's overwritten or still to come.
 - **Glides.** A correction of up to `largest_glide` moves toward its target and never past it, and begins no crossfade. Once any earlier crossfade has ended, it goes at `glide_ppm`, rounded down to 2^-28 of a sample in each frame, and never faster.
-- **Deadlines.** A larger correction never glides. Its crossfade begins at the first quiet passage or at the stated deadline, whichever is sooner, or else as an earlier crossfade ends. A passage has to be as long as the crossfade and the jump together, plus three samples. A new large correction can't put the deadline off, but a small one cancels it.
-- **Quiet.** A crossfade that begins before its deadline plays, skips and repeats no sample of the mix over `quiet_level`, of those that had arrived when it began. A tower whose old or new delay is shorter than the crossfade also plays some that hadn't, and those may be loud.
+- **Deadlines.** A larger correction never glides. Its crossfade begins at the first quiet passage or at the stated deadline, whichever is sooner, or else as an earlier crossfade ends. A passage has to be as long as a full crossfade and the jump together, plus three samples. A new large correction can't put the deadline off, but a small one cancels it.
+- **Quiet.** A crossfade that begins before its deadline plays, skips and repeats no sample of the mix over `quiet_level`, however near the tower is, and whatever the band does next.
 - **The sound.** Between samples, a tap is within 49 of the exact Catmull-Rom curve, clipped at full scale. A crossfade of any length is within 9 of the straight line between its two sides. The last bit of a 24-bit sample is 256.
 - **Blocks.** Cutting a block in two changes no bit of the output, and no tap's motion.
 - **Towers.** `for_towers` and `align` give each tap its own tower's distance divided by the speed of sound, plus its offset. That speed is 331.3 m/s at 0 °C, and goes as the root of the absolute temperature. `align` gives each tap the stated deadline, as `move` does, and `move` leaves the other taps alone.

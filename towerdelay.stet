@@ -20,7 +20,8 @@ import ./rules/blocks { later_sound_is_unread, parts_join }
 import ./rules/motion { Pace, Scene, is_in_range }
 import ./rules/passages { holds_runs }
 import ./rules/promises {
-  early_fades_stay_quiet, fades_quietly, is_busy, large_corrections_wait, resting_is_exact, small_corrections_glide, time_passes,
+  early_fades_stay_quiet, fades_quietly, is_busy, large_corrections_wait, resting_is_exact,
+  small_corrections_glide, time_passes,
 }
 import ./rules/sound { holds_newest }
 import ./rules/units { frames_of, is_near, ticks_of, ticks_per_sample }
@@ -37,6 +38,9 @@ pub data Settings {
 
   // A correction up to this size is small, and glides. A larger one waits, and then crossfades.
   largest_glide: Duration = 2ms,
+
+  // A crossfade that begins before its deadline is shortened, if need be, to the shorter of its two
+  // delays. That keeps it inside the quiet.
   crossfade: Duration = 50ms,
 
   // A passage is quiet if no sample in it is further from 0 than this, which is -40 dBFS.
@@ -269,22 +273,19 @@ pub fn DelayLine.process(edit self, mix: [i32], edit out: [i32]) {
     is_exact(before, @taps[index], channel(out, index, mix.size), heard)
   }
 
-  // Every tap moves, and plays each sample, just as rules/motion.stet says.
+  // Every tap moves, and plays each sample, just as rules/motion.stet says. None of the
+  // crossfades in that meets the music, unless its deadline has come.
   spec scene = (old self).scene(mix)
   claim @settings == old @settings
   claim every index, before in old @taps {
     before.state().performs(scene, channel(out, index, mix.size), @taps[index].state())
+      and fades_quietly(before.state(), scene, mix.size)
   }
 
   // So every tap keeps to the caller's glide limit, and to its deadline.
   claim every index, before in old @taps {
     @settings.keeps_glide_limit(before, @taps[index], mix.size)
       and @settings.keeps_deadline(before, @taps[index], scene, mix.size)
-  }
-
-  // The crowd never hears a crossfade over the music, unless its deadline has come.
-  claim every before in old @taps { fades_quietly(before.state(), scene, mix.size) } by {
-    early_fades_stay_quiet(before.state(), scene, mix.size)
   }
 
   var start: Size = 0
@@ -318,6 +319,10 @@ pub fn DelayLine.process(edit self, mix: [i32], edit out: [i32]) {
       and @settings.keeps_deadline(before, @taps[index], scene, mix.size)
   } by {
     rules_keep_limits(@settings, before, @taps[index], scene, mix.size)
+  }
+
+  prove every before in old @taps { fades_quietly(before.state(), scene, mix.size) } by {
+    early_fades_stay_quiet(before.state(), scene, mix.size)
   }
 
   prove holds_newest(heard, @show)

@@ -22,6 +22,8 @@ pub data Limits {
 
   // A correction of more ticks than this is large, and is made by a crossfade.
   largest_glide: Size,
+
+  // The frames in a crossfade that isn't shortened.
   fade_length: FadeLength,
 }
 
@@ -108,7 +110,10 @@ pub fn Tap.advance(
         fade.done + played == fade.length
       })
       and (if is_free {
-        fade == Fade { from: before.delay, done: 0, length: limits.fade_length } and to == @target
+        fade.from == before.delay
+          and fade.done == 0
+          and fade.length == before.state().next_fade_length(scene.pace)
+          and to == @target
       } else {
         before.fade == fade and to == before.delay
       })
@@ -165,7 +170,8 @@ pub fn Tap.advance(
 // A crossfade is quiet if one quiet passage covers all that it would play at both delays, and all
 // that it would skip or repeat between them. That's the sound at the tower, which left the stage
 // some time ago. Returns how many frames that passage lacks, which is the least it could take to
-// get there.
+// get there. A crossfade that will be shortened needs as long a passage as a full one, so that a
+// tiny hole in the music doesn't count as a pause.
 fn Tap.frames_short_of_quiet(self, fade_length: FadeLength, quiet_runs: [i32]) -> Int {
   require whole_samples(@delay) <= quiet_runs.size
 
@@ -175,7 +181,7 @@ fn Tap.frames_short_of_quiet(self, fade_length: FadeLength, quiet_runs: [i32]) -
   // Interpolation reads three more samples than it plays.
   needed = farther - nearer + fade_length + 3
 
-  // If the fade would run into sound that hasn't arrived, the newest sound has to stand for it.
+  // If a full fade would run into sound that hasn't arrived, the passage ends with the newest.
   end_age = max(nearer - fade_length, 0)
   max(needed - Int(quiet_runs[quiet_runs.size - 1 - end_age]), 0)
 }
@@ -193,7 +199,11 @@ fn Tap.glide(edit self, frames: StretchLength, largest_step: GlideStep) -> Stret
   :glide(steps, from, step)
 }
 
-fn Tap.begin_fade(edit self, frames: StretchLength, length: FadeLength) -> Stretch {
+// Before its deadline, a crossfade ends before it would read sound that hasn't arrived yet, since
+// that may be loud.
+fn Tap.begin_fade(edit self, frames: StretchLength, full_length: FadeLength) -> Stretch {
+  nearer = whole_samples(min(@delay, @target))
+  length = if @due_in > 0 { min(full_length, nearer) } else { full_length }
   fade = Fade { from: @delay, done: 0, length }
   @delay = @target
   @continue_fade(frames, fade)
@@ -215,17 +225,17 @@ pub spec fn Limits.keep(self, pace: Pace) -> Bool {
 }
 
 pub spec fn Tap.state(self) -> TapState {
-  (fade_left, fading_from) = if @fade is some(fade) {
-    (fade.length - fade.done, fade.from)
+  (fade_length, fade_left, fading_from) = if @fade is some(fade) {
+    (fade.length, fade.length - fade.done, fade.from)
   } else {
-    (0, 0)
+    (0, 0, 0)
   }
 
-  TapState { delay: @delay, target: @target, due_in: @due_in, fade_left, fading_from }
+  TapState { delay: @delay, target: @target, due_in: @due_in, fade_length, fade_left, fading_from }
 }
 
 pub spec fn Tap.fades_by(self, limits: Limits) -> Bool {
-  if @fade is some(fade) { fade.length == limits.fade_length }
+  if @fade is some(fade) { fade.length <= limits.fade_length }
 }
 
 // What a stretch plays in its frame k, which is the frame `now` of the mix.
@@ -254,7 +264,7 @@ spec fn Tap.is_large(self, limits: Limits) -> Bool {
   not -limits.largest_glide <= @target - @delay <= limits.largest_glide
 }
 
-// A fade that began now would read from `first` to `last`. If that runs past the present, the
+// A full fade that began now would read from `first` to `last`. If that runs past the present, the
 // passage is taken from as much earlier.
 spec fn Tap.is_quiet(self, fade_length: FadeLength, quiet_runs: [i32]) -> Bool {
   now = quiet_runs.size - 1

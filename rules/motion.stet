@@ -11,8 +11,9 @@ pub spec data TapState {
   target: Int,
   due_in: Int,
 
-  // The frames that are left of a crossfade, and the delay that's fading out. Both are 0 if there's
-  // no crossfade.
+  // The frames in a crossfade, how many of them are left, and the delay that's fading out. All are
+  // 0 if there's no crossfade.
+  fade_length: Int,
   fade_left: Int,
   fading_from: Int,
 }
@@ -53,7 +54,7 @@ pub spec fn TapState.after(self, scene: Scene, frames: Int) -> TapState {
 // What the tap plays in one frame.
 pub spec fn TapState.sound(self, scene: Scene) -> Int {
   tap = @entering(scene)
-  length = scene.pace.fade_length
+  length = tap.fade_length
   incoming = sound_at(scene.mix, scene.now, tap.delay)
   if not 1 <= tap.fade_left <= length <= 1 << 24 { return incoming }
   outgoing = sound_at(scene.mix, scene.now, tap.fading_from)
@@ -69,7 +70,15 @@ pub spec fn TapState.entering(self, scene: Scene) -> TapState {
   }
 
   if @due_in > 0 and not @finds_quiet(scene) { return self }
-  TapState { ..self, delay: @target, fade_left: scene.pace.fade_length, fading_from: @delay }
+  length = @next_fade_length(scene.pace)
+  TapState { ..self, delay: @target, fade_length: length, fade_left: length, fading_from: @delay }
+}
+
+// How long a crossfade would last if it began now. Before its deadline, it has no more frames than
+// either of its delays has whole samples.
+pub spec fn TapState.next_fade_length(self, pace: Pace) -> Int {
+  if @due_in <= 0 { return pace.fade_length }
+  min(pace.fade_length, min(@delay / ticks_per_sample, @target / ticks_per_sample))
 }
 
 // As a frame ends, both counts go down.
@@ -80,17 +89,17 @@ pub spec fn TapState.older_by(self, frames: Int) -> TapState {
 }
 
 pub spec fn TapState.faded_by(self, frames: Int) -> TapState {
-  left = max(@fade_left - frames, 0)
-  TapState { ..self, fade_left: left, fading_from: if left > 0 { @fading_from } else { 0 } }
+  if frames < @fade_left { return TapState { ..self, fade_left: @fade_left - frames } }
+  TapState { ..self, fade_length: 0, fade_left: 0, fading_from: 0 }
 }
 
-// One quiet passage covers all that a crossfade would read, and all that lies between.
+// One quiet passage covers all that a full crossfade would read, and all that lies between.
 pub spec fn TapState.finds_quiet(self, scene: Scene) -> Bool {
   (first, last) = @passage(scene)
   is_quiet(scene.mix, first, last, scene.pace.quiet_level)
 }
 
-// The first and last frames that a crossfade would read if it began now. If that runs past the
+// The first and last frames that a full crossfade would read if it began now. If that runs past the
 // present, the passage is taken from as much earlier.
 pub spec fn TapState.passage(self, scene: Scene) -> (Int, Int) {
   first = scene.now - max(@delay, @target) / ticks_per_sample - 2
@@ -108,6 +117,10 @@ pub spec fn is_in_range(tap: TapState, scene: Scene) -> Bool {
     and ticks_per_sample <= tap.delay <= ticks_per_sample << 24
     and ticks_per_sample <= tap.target <= ticks_per_sample << 24
     and tap.due_in >= 0
-    and 0 <= tap.fade_left <= scene.pace.fade_length
-    and if tap.fade_left > 0 { tap.fading_from >= ticks_per_sample } else { tap.fading_from == 0 }
+    and 0 <= tap.fade_left <= tap.fade_length <= scene.pace.fade_length
+    and if tap.fade_left > 0 {
+      tap.fading_from >= ticks_per_sample
+    } else {
+      tap.fading_from == 0 and tap.fade_length == 0
+    }
 }

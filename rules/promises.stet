@@ -72,7 +72,8 @@ pub spec fn is_busy(tap: TapState, scene: Scene, frames: Int) -> Bool {
   every k in 0..frames { would_cut_in(tap, scene.later(k)) }
 }
 
-// A crossfade that began now would play, skip or repeat a loud sample that has already arrived.
+// A full crossfade that began now would play, skip or repeat a loud sample that has already
+// arrived.
 spec fn would_cut_in(tap: TapState, scene: Scene) -> Bool {
   oldest = scene.now - max(tap.delay, tap.target) / ticks_per_sample
   newest = scene.now + scene.pace.fade_length - 1 - min(tap.delay, tap.target) / ticks_per_sample
@@ -94,9 +95,7 @@ pub proof fn early_fades_stay_quiet(tap: TapState, scene: Scene, frames: Int) {
 
 // No crossfade that begins in the next frames, and before its deadline, meets any loud sound.
 pub spec fn fades_quietly(tap: TapState, scene: Scene, frames: Int) -> Bool {
-  every k in 0..min(frames, tap.due_in) {
-    begins_no_loud_fade(tap.after(scene, k), scene.later(k))
-  }
+  every k in 0..min(frames, tap.due_in) { begins_no_loud_fade(tap.after(scene, k), scene.later(k)) }
 }
 
 // If a crossfade begins now, all that it will play, skip or repeat is quiet, as are the neighbors

@@ -65,17 +65,16 @@ pub proof fn gliding(tap: TapState, scene: Scene, frames: Int, step: Int) {
 
 pub proof fn crossfading(tap: TapState, scene: Scene, frames: Int) {
   spec first = tap.entering(scene)
-  spec length = scene.pace.fade_length
 
-  require is_in_range(tap, scene) and 1 <= frames <= first.fade_left <= length
+  require is_in_range(tap, scene) and 1 <= frames <= first.fade_left
 
   claim tap.after(scene, frames) == first.faded_by(frames).older_by(frames)
   claim every k in 0..frames {
     tap.after(scene, k).sound(scene.later(k)) == faded(
       sound_at(scene.mix, scene.now + k, first.fading_from),
       sound_at(scene.mix, scene.now + k, first.delay),
-      length - first.fade_left + k + 1,
-      length,
+      first.fade_length - first.fade_left + k + 1,
+      first.fade_length,
     )
   }
 

@@ -9,6 +9,7 @@ pub data PlainTap {
   target: F64,
   due_at: Int = 0,
   fading_from: F64 = 0.0,
+  fade_length: Int = 0,
   fade_left: Int = 0,
 }
 
@@ -29,13 +30,18 @@ pub fn PlainTap.play(edit self, mix: [i32], rules: Rules) -> F64 {
     if not @has_far_to_go(rules) {
       @delay += (@target - @delay).clamp(-rules.glide_step, rules.glide_step)
     } else if now >= @due_at or @is_quiet(mix, rules) {
-      (@fading_from, @delay, @fade_left) = (@delay, @target, rules.crossfade)
+      @fade_length = rules.crossfade
+      if now < @due_at {
+        @fade_length = min(@fade_length, whole(min(@delay, @target)))
+      }
+
+      (@fading_from, @delay, @fade_left) = (@delay, @target, @fade_length)
     }
   }
 
   sound = sound_at(mix, @delay)
   if @fade_left == 0 { return sound }
-  old_share = F64(@fade_left) / F64(rules.crossfade + 1)
+  old_share = F64(@fade_left) / F64(@fade_length + 1)
   @fade_left -= 1
   old_share * sound_at(mix, @fading_from) + (1.0 - old_share) * sound
 }
@@ -44,8 +50,8 @@ fn PlainTap.has_far_to_go(self, rules: Rules) -> Bool {
   (@target - @delay).abs() > rules.largest_glide
 }
 
-// Looks at every sample from the first that a crossfade would read to the last. If that runs past
-// the present, it looks as much further back instead.
+// Looks at every sample from the first that a full crossfade would read to the last. If that runs
+// past the present, it looks as much further back instead.
 fn PlainTap.is_quiet(self, mix: [i32], rules: Rules) -> Bool {
   now = mix.size - 1
   first = now - whole(max(@delay, @target)) - 2
