@@ -85,6 +85,7 @@ These hold for every sample rate, setting, number of towers and size of block. T
 - **Glides.** A correction of up to `largest_glide` moves toward its target and never past it, and begins no crossfade. Once any earlier crossfade has ended, it goes at `glide_ppm`, rounded down to 2^-28 of a sample in each frame, and never faster.
 - **Deadlines.** A larger correction never glides. Its crossfade begins at the first quiet passage or at the stated deadline, whichever is sooner, or else as an earlier crossfade ends. A passage has to be as long as a full crossfade and the jump together, plus three samples. A new large correction can't put the deadline off, but a small one cancels it.
 - **Quiet.** A crossfade that begins before its deadline plays, skips and repeats no sample of the mix over `quiet_level`, however near the tower is, and whatever the band does next.
+- **Lengths.** A crossfade lasts for `crossfade`, or if it begins before its deadline, for the whole samples in its shorter delay if that's less. Once it has begun, no `move` or `align` changes its length or its two delays.
 - **The sound.** Between samples, a tap is within 49 of the exact Catmull-Rom curve, clipped at full scale. A crossfade of any length is within 9 of the straight line between its two sides. The last bit of a 24-bit sample is 256.
 - **Blocks.** Cutting a block in two changes no bit of the output, and no tap's motion.
 - **Towers.** `for_towers` and `align` give each tap its own tower's distance divided by the speed of sound, plus its offset. That speed is 331.3 m/s at 0 °C, and goes as the root of the absolute temperature. `align` gives each tap the stated deadline, as `move` does, and `move` leaves the other taps alone.
@@ -93,6 +94,7 @@ These hold for every sample rate, setting, number of towers and size of block. T
 
 Where the proofs stop:
 - A tower's delay is its formula in floating point. Converting a delay to or from fixed point is proved to within 2e-8 of a sample, so what happens closer than that to a limit is only tested. So is that a whole number converts exactly, though the test tries them all.
+- Quiet is judged on the samples of the mix. The curve between quiet samples can peak a quarter higher than `quiet_level`, in a crossfade or out of one.
 - The compiler checks allocation in this package's native build. To check it in your own program, claim it as the example does. A JavaScript build isn't checked, and its inner loops use BigInts, so expect it to allocate.
 - The rules for each frame are in rules/motion.stet and rules/sound.stet, and `process` is proved to follow them. Whether they're the right rules for a show is for a listener to judge.
 

@@ -24,6 +24,7 @@ import ./rules/promises {
   small_corrections_glide, time_passes,
 }
 import ./rules/sound { holds_newest }
+import ./rules/stretches { crossfading }
 import ./rules/units { frames_of, is_near, ticks_of, ticks_per_sample }
 
 pub data Settings {
@@ -282,10 +283,11 @@ pub fn DelayLine.process(edit self, mix: [i32], edit out: [i32]) {
       and fades_quietly(before.state(), scene, mix.size)
   }
 
-  // So every tap keeps to the caller's glide limit, and to its deadline.
+  // So every tap keeps to the caller's glide limit, to its deadline, and to its crossfade's length.
   claim every index, before in old @taps {
     @settings.keeps_glide_limit(before, @taps[index], mix.size)
       and @settings.keeps_deadline(before, @taps[index], scene, mix.size)
+      and keeps_its_fade(before, @taps[index], mix.size)
   }
 
   var start: Size = 0
@@ -317,6 +319,7 @@ pub fn DelayLine.process(edit self, mix: [i32], edit out: [i32]) {
   prove every index, before in old @taps {
     @settings.keeps_glide_limit(before, @taps[index], mix.size)
       and @settings.keeps_deadline(before, @taps[index], scene, mix.size)
+      and keeps_its_fade(before, @taps[index], mix.size)
   } by {
     rules_keep_limits(@settings, before, @taps[index], scene, mix.size)
   }

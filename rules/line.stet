@@ -91,6 +91,18 @@ spec fn Settings.keeps_deadline(self, before: Tap, after: Tap, scene: Scene, fra
     }
 }
 
+// A crossfade stays between the same two delays, and ends after just the frames that it began with.
+spec fn keeps_its_fade(before: Tap, after: Tap, frames: Int) -> Bool {
+  if before.fade is some(fade) and fade.done + frames <= fade.length {
+    after.delay == before.delay
+      and if after.fade is some(rest) {
+        rest.from == fade.from and rest.length == fade.length and rest.done == fade.done + frames
+      } else {
+        fade.done + frames == fade.length
+      }
+  }
+}
+
 spec fn Settings.is_small(self, tap: Tap) -> Bool {
   (tap.target - tap.delay).abs() * 1_000_000
     <= @largest_glide.micros() * @sample_rate * ticks_per_sample
@@ -101,8 +113,10 @@ proof fn rules_keep_limits(settings: Settings, before: Tap, after: Tap, scene: S
   require after.state() == before.state().after(scene, frames)
   claim settings.keeps_glide_limit(before, after, frames)
   claim settings.keeps_deadline(before, after, scene, frames)
+  claim keeps_its_fade(before, after, frames)
 
   time_passes(before.state(), scene, frames)
+  if 1 <= frames <= before.state().fade_left { crossfading(before.state(), scene, frames) }
   if settings.is_small(before) {
     small_corrections_glide(before.state(), scene, frames)
     step = scene.pace.glide_step
