@@ -39,6 +39,8 @@ fn main() {
 
 Samples are `i32`s that use the whole range, so shift 24-bit audio left by 8. A line has one owner, so call `align` on the audio thread, between blocks.
 
+**Check your thermometer's readings before you pass them on.** `align` believes any temperature from -90 °C to 60 °C, however sudden, and a small correction ends a wait. So one stray reading can move a tower, or cancel its deadline. A failed sensor's 0 is believed too, and on a 30 °C night that makes a 200 m tower 31 ms late.
+
 demo/main.stet follows three towers through a cooling evening. Build it with `stet build demo/main.stet -o tmp/demo`, and run `tmp/demo`.
 
 ## Calls
