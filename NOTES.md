@@ -1,7 +1,7 @@
 # Notes
 
 ## Open questions
-None.
+- **May a shortened crossfade make a later correction wait longer?** It may, since a tap is free as soon as its crossfade ends. The next correction then starts sooner, and a third may have to wait for that one instead of replacing it. Say a tap at 480 begins a quiet crossfade to 624, and moves with no time to spare come 100 and 1,000 frames later. The last waits 1,880 frames, where behind a full crossfade it would wait 1,400. Nor does it inherit the deadline of a correction that has already begun. The alternative is to keep the tap busy for the full length.
 
 ## What must always hold
 1. A steady tower at a whole-sample delay plays the mix exactly, bit for bit.
