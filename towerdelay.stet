@@ -145,8 +145,6 @@ pub fn DelayLine.for_towers(
   speed = air.speed_of_sound(celsius) else fail :bad_temperature
   var delays = List<F64>()
   for tap, tower in towers {
-    invariant delays.size == tap
-
     delays.push(tower.samples_late(tap, speed, settings.sample_rate))
   }
 

@@ -37,6 +37,8 @@ pub fn QuietRuns.listen(edit self, chunk: [i32]) {
 
   spec start = @heard.size
   spec heard = @heard + chunk
+
+  // A run only looks back, so the new chunk changes none that the ring already holds.
   prove every frame in start - @runs.capacity..start {
     quiet_run(heard, frame, @level) == quiet_run(@heard, frame, @level)
   } by {
