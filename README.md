@@ -65,7 +65,7 @@ A bad setting, distance, temperature or delay fails with a `Problem`. A tap that
 | `crossfade` | 50 ms | How long a full crossfade takes, from one sample to 2^24. |
 | `quiet_level` | -40 dBFS | The largest sample that counts as quiet. |
 
-A near tower can't see a full crossfade ahead. So one that begins before its deadline has no more frames than there are whole samples in the shorter of its old and new delays. One that begins at or after its deadline keeps its full length.
+A near tower can't see a full crossfade ahead. So a crossfade that begins before its deadline has no more frames than there are whole samples in the shorter of its old and new delays. One that begins at or after its deadline keeps its full length.
 
 Between samples, a tap uses a four-point cubic in fixed point. At worst, halfway between two samples at 48 kHz, that loses 0.5 dB at 10 kHz and 2.5 dB at 15 kHz. NOTES.md has the finer rules.
 
