@@ -19,3 +19,37 @@ pub fn speed_of_sound(celsius: F64) -> F64? {
   if not -90.0 <= celsius <= 60.0 { return none }
   meters_per_second_at_zero_celsius * (1.0 + celsius / zero_celsius_in_kelvin).sqrt()
 }
+
+// A direction on the field, as a vector of length 1. With these, the wind's effect on each of many
+// towers takes no trigonometry.
+pub data Heading { north: F64, east: F64 }
+
+// The bearing is in degrees.
+pub fn Heading.new(bearing: F64) -> Heading {
+  Heading { north: bearing.to_radians().cos(), east: bearing.to_radians().sin() }
+}
+
+// The air of one weather reading. Speeds are in meters per second.
+pub data Air { celsius: F64, still_speed: F64, wind_speed: F64, wind_from: Heading }
+
+// `humidity` is relative, in percent, and `wind_bearing` is where the wind blows from.
+pub fn Air.new(celsius: F64, humidity: F64, wind_speed: F64, wind_bearing: F64) -> Air {
+  require -90.0 <= celsius <= 60.0
+
+  dry_speed = speed_of_sound(celsius) else panic("the temperature is in range")
+
+  // The share of the air that's water vapor, by the Magnus formula.
+  vapor = humidity / 100.0 * 0.00603 * (17.62 * celsius / (243.12 + celsius)).exp()
+  Air {
+    celsius,
+    still_speed: dry_speed * (1.0 + 0.16 * vapor),
+    wind_speed,
+    wind_from: Heading(wind_bearing),
+  }
+}
+
+// A wind that blows from the tower's direction holds the sound back.
+pub fn Air.speed_toward(self, tower: Heading) -> F64 {
+  cosine = @wind_from.north * tower.north + @wind_from.east * tower.east
+  @still_speed - @wind_speed * cosine
+}
