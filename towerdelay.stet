@@ -10,8 +10,12 @@ part rules/laws, rules/line
 // A panic would silence the show. This also proves that every read is inside the ring.
 must not panic
 
-import ./core/air
-import ./core/delay { Delay, from_duration, from_samples, max_samples, one_sample, to_samples }
+import ./core/air { Air, Heading }
+import ./core/delay {
+  Delay, fraction, from_duration, from_samples, max_samples, nearest_whole, one_sample, to_samples,
+  to_ticks,
+}
+import ./core/memory as memories { Memory }
 import ./core/playback { chunk_frames, reach }
 import ./core/quiet { QuietRuns }
 import ./core/ring { Ring }
@@ -46,6 +50,13 @@ pub data Settings {
 
   // A passage is quiet if no sample in it is further from 0 than this, which is -40 dBFS.
   quiet_level: i32 = i32.max_value() / 100,
+
+  // How many of the latest readings `follow` remembers. It has to be odd, from 1 to 255.
+  memory: Int = 61,
+
+  // `follow` leaves a tap alone if its target is a whole sample, and this close to where it
+  // belongs.
+  tolerance: Duration = 500us,
 }
 
 pub data Tower {
@@ -55,9 +66,35 @@ pub data Tower {
   // This is added to the sound's travel time. Some 10 ms makes the music seem to come from the
   // stage, and a negative offset makes up for the latency of the tower's own equipment.
   offset: Duration = 0s,
+
+  // The tower's direction from the stage, from 0 to 360 degrees. Only `follow` uses it.
+  bearing: F64 = 0.0,
 }
 
-pub type Setting = sample_rate | longest_delay | glide_ppm | largest_glide | crossfade | quiet_level
+// What the weather station says, with no smoothing.
+pub data Reading {
+  // From -90 to 60.
+  celsius: F64,
+
+  // The relative humidity, from 0 to 100 percent.
+  humidity: F64 = 0.0,
+
+  // From 0 to 40 meters per second.
+  wind_speed: F64 = 0.0,
+
+  // The direction that the wind blows from, from 0 to 360 degrees.
+  wind_bearing: F64 = 0.0,
+}
+
+pub type Setting =
+  | sample_rate
+  | longest_delay
+  | glide_ppm
+  | largest_glide
+  | crossfade
+  | quiet_level
+  | memory
+  | tolerance
 
 pub type Motion = taps.Motion
 
@@ -66,6 +103,11 @@ pub type Problem =
   | bad_temperature
   | bad_distance(tap: Size)
   | delay_out_of_range(tap: Size)
+  | bad_humidity
+  | bad_wind_speed
+  | bad_wind_bearing
+  | bad_bearing(tap: Size)
+  | failed_sensor
 
 Problem is Shown {
   fn text(self) -> Text {
@@ -74,6 +116,11 @@ Problem is Shown {
       :bad_temperature => "the air temperature has to be from -90 to 60 degrees Celsius"
       :bad_distance(tap) => "the distance for tap {tap} is negative, or isn't a number"
       :delay_out_of_range(tap) => "tap {tap} needs a delay between one sample and longest_delay"
+      :bad_humidity => "the humidity has to be from 0 to 100 percent"
+      :bad_wind_speed => "the wind's speed has to be from 0 to 40 meters per second"
+      :bad_wind_bearing => "the wind's bearing has to be from 0 to 360 degrees"
+      :bad_bearing(tap) => "the bearing for tap {tap} has to be from 0 to 360 degrees"
+      :failed_sensor => "the temperature is over 10 degrees from the median of those remembered"
     }
   }
 }
@@ -86,6 +133,7 @@ pub type DelayLine {
   sound: Ring,
   quiet: QuietRuns,
   taps: List<Tap>,
+  memory: Memory,
 
   // The whole mix so far. It isn't stored, but lets the claims speak of the show itself.
   show: ProofOnly<List<i32>> = proof_only([]),
@@ -112,6 +160,8 @@ pub fn DelayLine.new(delays: [F64], settings: Settings = Settings {}) -> DelayLi
   if settings.sample_rate < 1 { fail :bad_setting(:sample_rate) }
   limits = settings.limits()
   if settings.quiet_level < 0 { fail :bad_setting(:quiet_level) }
+  readings = memories.Capacity.of(settings.memory) else fail :bad_setting(:memory)
+  if settings.tolerance < 0s { fail :bad_setting(:tolerance) }
 
   var placed = List<Tap>()
   for tap, samples in delays {
@@ -126,6 +176,7 @@ pub fn DelayLine.new(delays: [F64], settings: Settings = Settings {}) -> DelayLi
     sound: Ring(capacity, 0),
     quiet: QuietRuns(capacity, settings.quiet_level),
     taps: placed,
+    memory: Memory(readings),
   }
 }
 
@@ -253,6 +304,55 @@ pub fn DelayLine.align(
 
     @move(tap, tower.samples_late(tap, speed, @settings.sample_rate), deadline)
   }
+}
+
+// Remembers a raw weather reading. Once the memory is full, this keeps each tap at its tower's
+// middle delay, which is the median of those that the remembered readings give. A tap that's
+// outside the tolerance, or between samples, starts moving to the nearest whole sample, as it does
+// for `move`. A reading that's refused isn't remembered, and changes nothing.
+pub fn DelayLine.follow(
+  edit self,
+  towers: [Tower],
+  reading: Reading,
+  deadline: Duration = default_deadline,
+) fails Problem {
+  require towers.size == @tap_count()
+  claim never allocates
+  claim never frees
+
+  latest = reading.checked_air()
+  for tap, tower in towers {
+    if not tower.meters >= 0.0 { fail :bad_distance(tap) }
+    if not 0.0 <= tower.bearing <= 360.0 { fail :bad_bearing(tap) }
+  }
+
+  if @memory.contradicts(reading.celsius) { fail :failed_sensor }
+
+  // This is a copy, since the reading may yet be refused.
+  var memory = @memory
+  memory.remember(latest)
+  for tap, tower in towers {
+    _ = checked_whole(tap, tower.middle_delay(memory, @settings.sample_rate), @limits.longest)
+  }
+
+  @memory = memory
+  if not @memory.is_full() { return }
+  for tap, tower in towers {
+    middle = tower.middle_delay(@memory, @settings.sample_rate)
+    target = checked_whole(tap, middle, @limits.longest)
+    if not @settings.tolerates(@taps[tap].target, middle) {
+      @taps[tap].aim(target, frames_until(deadline, @settings.sample_rate), @limits)
+    }
+  }
+}
+
+// Empties the memory of readings, and moves nothing. Call it if the air has really changed by more
+// than 10 °C, since `follow` takes that for a failed sensor.
+pub fn DelayLine.forget_readings(edit self) {
+  claim never allocates
+  claim never frees
+
+  @memory.clear()
 }
 
 // Takes a block of the mix, of any size, and writes a block for each tap, one after another in
@@ -430,7 +530,38 @@ fn play(
 fn Tower.samples_late(self, tap: Size, meters_per_second: F64, sample_rate: Int) -> F64
     fails Problem {
   if not @meters >= 0.0 { fail :bad_distance(tap) }
+  @samples_at(meters_per_second, sample_rate)
+}
+
+fn Tower.samples_at(self, meters_per_second: F64, sample_rate: Int) -> F64 {
   (@meters / meters_per_second + @offset.float_seconds()) * F64(sample_rate)
+}
+
+// This is in ticks, and may be out of range.
+fn Tower.middle_delay(self, memory: Memory, sample_rate: Int) -> Int {
+  require memory.recent().size > 0
+
+  heading = Heading(@bearing)
+  memory.middle(weather => to_ticks(@samples_at(weather.speed_toward(heading), sample_rate)))
+}
+
+fn Reading.checked_air(self) -> Air fails Problem {
+  if not -90.0 <= @celsius <= 60.0 { fail :bad_temperature }
+  if not 0.0 <= @humidity <= 100.0 { fail :bad_humidity }
+  if not 0.0 <= @wind_speed <= 40.0 { fail :bad_wind_speed }
+  if not 0.0 <= @wind_bearing <= 360.0 { fail :bad_wind_bearing }
+  Air(@celsius, @humidity, @wind_speed, @wind_bearing)
+}
+
+fn Settings.tolerates(self, target: Delay, middle: Int) -> Bool {
+  tolerance = to_ticks(@tolerance.float_seconds() * F64(@sample_rate))
+  fraction(target) == 0 and (i128(target) - middle).abs() <= tolerance
+}
+
+fn checked_whole(tap: Size, ticks: Int, longest: Delay) -> Delay fails Problem {
+  delay = nearest_whole(ticks) else fail :delay_out_of_range(tap)
+  if delay > longest { fail :delay_out_of_range(tap) }
+  delay
 }
 
 fn checked_delay(tap: Size, samples: F64, longest: Delay) -> Delay fails Problem {
@@ -453,7 +584,7 @@ fn frames_until(deadline: Duration, sample_rate: Int) -> Countdown {
 
 fn Settings.limits(self) -> Limits fails Problem {
   require @sample_rate > 0
-  claim if @quiet_level >= 0 { succeeds == @is_valid() }
+  claim succeeds == @has_valid_limits()
   claim if succeeds { @gives(result) }
 
   longest = @length_of(@longest_delay, :longest_delay) * one_sample

@@ -28,6 +28,16 @@ pub fn from_samples(samples: F64) -> Delay? {
   Delay.of(try (samples * F64(one_sample)).round().to_int())
 }
 
+// Rounds to the nearest tick, even if that's out of range. A number that's too large for an Int
+// gives the nearest Int, so it keeps its place in a median.
+pub fn to_ticks(samples: F64) -> Int { (samples * F64(one_sample)).round().to_int_clamped() }
+
+// Rounds to the nearest whole sample, halves up. Returns none if that's out of range.
+pub fn nearest_whole(ticks: Int) -> Delay? {
+  halfway_up = try ticks.checked_add(one_sample / 2)
+  Delay.of(halfway_up / one_sample * one_sample)
+}
+
 pub fn to_samples(delay: Delay) -> F64 {
   claim is_near(delay, result)
 

@@ -4,12 +4,19 @@ part of towerdelay
 
 // The ranges that a line accepts.
 spec fn Settings.is_valid(self) -> Bool {
+  @has_valid_limits()
+    and @quiet_level >= 0
+    and 1 <= @memory <= 255
+    and @memory % 2 == 1
+    and @tolerance >= 0s
+}
+
+spec fn Settings.has_valid_limits(self) -> Bool {
   @sample_rate >= 1
     and 1 <= frames_of(@longest_delay, @sample_rate) <= 1 << 24
     and 1 <= @glide_ppm <= 999_999
     and 0 <= ticks_of(@largest_glide, @sample_rate) <= ticks_per_sample << 24
     and 1 <= frames_of(@crossfade, @sample_rate) <= 1 << 24
-    and @quiet_level >= 0
 }
 
 spec fn Settings.pace(self) -> Pace {

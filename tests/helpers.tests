@@ -1,5 +1,5 @@
 import random
-import towerdelay { DelayLine }
+import towerdelay { DelayLine, Reading, Tower }
 
 // Plays one block, and returns what each tap played.
 pub fn play(edit line: DelayLine, mix: [i32]) -> List<List<i32>> {
@@ -38,4 +38,13 @@ pub fn hold(edit line: DelayLine, level: i32, frames: Size) {
     size = min(block.size, frames - start)
     line.process(block[..size], edit out[..line.tap_count() * size])
   }
+}
+
+pub fn targets(line: DelayLine) -> List<F64> {
+  List.filled_by(line.tap_count(), tap => line.target(tap))
+}
+
+// Follows readings of dry, still air.
+pub fn read_out(edit line: DelayLine, towers: [Tower], temperatures: [F64]) {
+  for celsius in temperatures { line.follow(towers, Reading { celsius }) }
 }
