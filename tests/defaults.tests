@@ -1,5 +1,5 @@
 // The defaults that README.md gives, each found by what a line does on both sides of it.
-import towerdelay { DelayLine, Tower }
+import towerdelay { DelayLine, Reading, Tower }
 import ./helpers { hold }
 
 const loud = i32.max_value()
@@ -58,6 +58,18 @@ test "sound is quiet up to -40 dBFS" {
 test "a large correction waits for 30 s, after a move or an align" {
   var line = line_playing(loud)
   if each(true, false) { line.move(0, 9600.0) } else { line.align([Tower { meters: 70.0 }], 25.0) }
+  hold(edit line, loud, 30 * 48_000)
+  expect line.motion(0) == :waiting
+  hold(edit line, loud, 1)
+  expect line.motion(0) == :crossfading
+}
+
+test "a large correction waits for 30 s after a reading" {
+  var line = line_playing(loud)
+  for _ in 0..61 {
+    line.follow([Tower { meters: 70.0 }], Reading { celsius: 25.0 })
+  }
+
   hold(edit line, loud, 30 * 48_000)
   expect line.motion(0) == :waiting
   hold(edit line, loud, 1)

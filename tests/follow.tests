@@ -1,5 +1,6 @@
 // How the towers follow the readings that a line accepts.
-import towerdelay { DelayLine, Reading, Settings, Tower }
+import random
+import towerdelay { DelayLine, Motion, Problem, Reading, Settings, Tower }
 import ./helpers { delayed, hold, noise, play, read_out, targets }
 
 const loud = i32.max_value()
@@ -158,4 +159,130 @@ test "a bad memory or tolerance is refused" {
   expect DelayLine([], Settings { memory }) fails :bad_setting(:memory)
   expect DelayLine.for_towers(one_tower, 30.0, Settings { memory }) fails :bad_setting(:memory)
   expect DelayLine([], Settings { tolerance: -1us }) fails :bad_setting(:tolerance)
+}
+
+test "a middle delay that's halfway between two samples is rounded up" {
+  // At 44.1 kHz, each odd multiple of 5 ms ends in half a sample.
+  for milliseconds in 5..2000 by 10 {
+    towers = [Tower { meters: 0.0, offset: milliseconds * 1ms }]
+    var line = DelayLine([1.5], Settings { sample_rate: 44_100, memory: 1 })
+    read_out(edit line, towers, [30.0])
+    expect line.target(0) == F64((milliseconds * 441 + 5) / 10)
+  }
+}
+
+test "the tolerance isn't rounded to frames" {
+  // At 44.1 kHz, 500 us is 22.05 samples, and 10 ms is 441.
+  (offset, is_left_alone) =
+    each((10_500us, true), (10_501us, false), (9500us, true), (9499us, false))
+  var line = DelayLine([441.0], Settings { sample_rate: 44_100, memory: 1 })
+  read_out(edit line, [Tower { meters: 0.0, offset }], [30.0])
+  expect (line.target(0) == 441.0) == is_left_alone
+}
+
+test "the tolerance can be nothing, or longer than any delay" {
+  (tolerance, expected) = each((0s, 27_506.0), (Duration.from_seconds(Int.max_value()), 27_505.0))
+  var line = DelayLine([27_505.0], Settings { memory: 1, tolerance })
+  read_out(edit line, one_tower, [30.0])
+  expect line.target(0) == expected
+}
+
+test "a tap that's left alone keeps its deadline, and one that's moved takes a sooner one" {
+  (celsius, motion) = each((26.1, Motion.waiting), (25.0, Motion.crossfading))
+  var line = line_for(one_tower, memory: 1)
+  hold(edit line, loud, 48_000)
+  read_out(edit line, one_tower, [26.0])
+  line.follow(one_tower, Reading { celsius }, deadline: 0s)
+  hold(edit line, loud, 1)
+  expect line.motion(0) == motion
+}
+
+test "it's the rounded middle delay that has to fit" {
+  settings = Settings { sample_rate: 1000, longest_delay: 10ms, memory: 1 }
+  var line = DelayLine([5.0], settings)
+  for (offset, target) in [(500us, 1.0), (10_499us, 10.0)] {
+    read_out(edit line, [Tower { meters: 0.0, offset }], [30.0])
+    expect line.target(0) == target
+  }
+
+  // The tap is within the tolerance of the second of these, but that doesn't excuse it.
+  tower = Tower { meters: 0.0, offset: each(499us, 10_500us) }
+  expect line.follow([tower], Reading { celsius: 30.0 }) fails :delay_out_of_range(0)
+}
+
+test "readings that don't fit can't jam a memory that's filling" {
+  towers = [Tower { meters: 208.0 }]
+  var line = DelayLine.for_towers(towers, 30.0, Settings { memory: 3, longest_delay: 600ms })
+  for _ in 0..2 {
+    expect line.follow(towers, Reading { celsius: 25.0 }) fails :delay_out_of_range(0)
+  }
+
+  read_out(edit line, towers, [30.0, 25.0, 30.0])
+  expect line.target(0) == 28_606.0
+}
+
+test "a refusal names the tap at fault, and moves no other" {
+  tap = each(0..3)
+  good = List.filled(3, Tower { meters: 50.0 })
+  var line = line_for(good, memory: 1), bad = copy good
+  (tower, problem) = each(
+    (Tower { meters: -1.0 }, Problem.bad_distance(tap)),
+    (Tower { meters: 50.0, bearing: 361.0 }, Problem.bad_bearing(tap)),
+    (Tower { meters: 0.0 }, Problem.delay_out_of_range(tap)),
+    (Tower { meters: 1e300 }, Problem.delay_out_of_range(tap)),
+    (Tower { meters: F64.infinity() }, Problem.delay_out_of_range(tap)),
+  )
+
+  bad[tap] = tower
+  expect line.follow(bad, Reading { celsius: 20.0 }) fails problem
+  expect targets(line) == targets(line_for(good, memory: 1))
+}
+
+test "each value is accepted at both ends of its range" {
+  towers = [Tower { meters: 200.0, bearing: each(0.0, 360.0) }]
+  var line = line_for(towers, memory: 1)
+  reading = Reading {
+    celsius: each(-90.0, 60.0),
+    humidity: each(0.0, 100.0),
+    wind_speed: each(0.0, 40.0),
+    wind_bearing: each(0.0, 360.0),
+  }
+
+  line.follow(towers, reading)
+  expect line.motion(0) == :waiting
+}
+
+test "the older calls ignore bearings, and leave the memory alone" {
+  odd = [Tower { meters: 200.0, bearing: each(90.0, 400.0, F64.nan()) }]
+  var line = line_for(odd, memory: 3)
+  expect targets(line) == targets(line_for(one_tower, memory: 3))
+
+  read_out(edit line, one_tower, [30.0, 30.0])
+  line.align(odd, celsius: 0.0)
+  expect line.target(0) == DelayLine.for_towers(one_tower, celsius: 0.0).target(0)
+  line.move(0, 100.0)
+  read_out(edit line, one_tower, [0.0])
+  expect line.target(0) == 27_506.0
+}
+
+test "emptying the memory leaves a wait as it was" {
+  var line = line_for(one_tower, memory: 1)
+  hold(edit line, loud, 48_000)
+  line.follow(one_tower, Reading { celsius: 26.0 }, deadline: 1ms)
+  line.forget_readings()
+  hold(edit line, loud, 48)
+  expect line.motion(0) == :waiting and line.target(0) == 27_689.0
+  hold(edit line, loud, 1)
+  expect line.motion(0) == :crossfading
+}
+
+test "an hour of a jittery sensor moves a tower just once" {
+  towers = [Tower { meters: 220.0 }]
+  var line = DelayLine.for_towers(towers, celsius: 30.0), rng = random.new(1), seen = List<F64>()
+  for _ in 0..3600 {
+    read_out(edit line, towers, [29.9 + 0.2 * rng.float()])
+    seen.push_unique(line.target(0))
+  }
+
+  expect seen[1..] == [30_256.0]
 }

@@ -93,4 +93,10 @@ test "a problem says what to mend" {
   expect "{Problem.bad_distance(2)}" == "the distance for tap 2 is negative, or isn't a number"
   expect "{Problem.delay_out_of_range(3)}"
     == "tap 3 needs a delay between one sample and longest_delay"
+  expect "{Problem.bad_humidity}" == "the humidity has to be from 0 to 100 percent"
+  expect "{Problem.bad_wind_speed}" == "the wind's speed has to be from 0 to 40 meters per second"
+  expect "{Problem.bad_wind_bearing}" == "the wind's bearing has to be from 0 to 360 degrees"
+  expect "{Problem.bad_bearing(4)}" == "the bearing for tap 4 has to be from 0 to 360 degrees"
+  expect "{Problem.failed_sensor}"
+    == "the temperature is over 10 degrees from the median of those remembered"
 }
