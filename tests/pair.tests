@@ -1,7 +1,7 @@
 // A real line beside plain taps. Each call is made on both, and checks that they still agree.
-import towerdelay { DelayLine, Settings, Tower }
+import towerdelay { DelayLine, Reading, Settings, Tower }
 import ./helpers
-import ./plain { PlainTap, Rules }
+import ./plain { PlainMemory, PlainReading, PlainTap, PlainTower, Rules }
 
 // Fixed point may differ from the exact curve by a quarter of a 24-bit sample's last bit.
 const tolerance = 64.0
@@ -13,6 +13,7 @@ pub type Pair {
   sample_rate: Int,
   rules: Rules,
   taps: List<PlainTap>,
+  memory: PlainMemory,
   mix: List<i32> = [],
 }
 
@@ -29,6 +30,12 @@ pub fn Pair.new(delays: [F64], settings: Settings) -> Pair {
     sample_rate: settings.sample_rate,
     rules,
     taps: delays.map(delay => PlainTap { delay, target: delay }),
+    memory: PlainMemory {
+      capacity: settings.memory,
+      tolerance: F64(settings.tolerance.micros() * settings.sample_rate) / 1e6,
+      longest: F64(settings.longest_delay.micros() * settings.sample_rate / 1_000_000),
+      sample_rate: F64(settings.sample_rate),
+    },
   }
 }
 
@@ -48,6 +55,28 @@ pub fn Pair.align(edit self, towers: [Tower], celsius: F64, deadline: Duration) 
     @move_plain_tap(tap, @line.target(tap), deadline)
   }
 
+  @expect_same_delays()
+}
+
+pub fn Pair.follow(edit self, towers: [Tower], reading: Reading, deadline: Duration) {
+  match @memory.follow(towers.map(plain_tower), @taps, plain_reading(reading)) {
+    :failed_sensor => expect @line.follow(towers, reading, deadline) fails :failed_sensor
+    :out_of_range(tap) =>
+      expect @line.follow(towers, reading, deadline) fails :delay_out_of_range(tap)
+    :accepted(moves) => {
+      @line.follow(towers, reading, deadline)
+      for tap, target in moves {
+        if target is some(samples) { @move_plain_tap(tap, samples, deadline) }
+      }
+    }
+  }
+
+  @expect_same_delays()
+}
+
+pub fn Pair.forget_readings(edit self) {
+  @line.forget_readings()
+  @memory.readings.clear()
   @expect_same_delays()
 }
 
@@ -72,4 +101,17 @@ fn Pair.expect_same_delays(self) {
   for tap, plain_tap in @taps {
     expect @line.delay(tap) == plain_tap.delay and @line.target(tap) == plain_tap.target
   }
+}
+
+pub fn plain_tower(tower: Tower) -> PlainTower {
+  PlainTower {
+    meters: tower.meters,
+    bearing: tower.bearing,
+    offset: F64(tower.offset.micros()) / 1e6,
+  }
+}
+
+pub fn plain_reading(reading: Reading) -> PlainReading {
+  Reading { celsius, humidity, wind_speed, wind_bearing } = reading
+  PlainReading { celsius, humidity, wind_speed, wind_bearing }
 }

@@ -1,5 +1,6 @@
-// A slow and obvious tap, for the tests to compare the package with. It keeps the whole mix, works
-// a frame at a time in floating point, and calls nothing of the package's.
+// A slow and obvious tap and memory of readings, for the tests to compare the package with. The tap
+// keeps the whole mix, and works a frame at a time. Both use floating point, and call nothing of
+// the package's.
 
 // Lengths of time are in frames.
 pub data Rules { glide_step: F64, largest_glide: F64, crossfade: Int, quiet_level: Int }
@@ -80,3 +81,59 @@ fn sample_at(mix: [i32], frame: Int) -> F64 {
 }
 
 fn whole(delay: F64) -> Int { delay.floor().to_int() else panic("a delay is finite") }
+
+pub data PlainReading { celsius: F64, humidity: F64, wind_speed: F64, wind_bearing: F64 }
+
+// The offset is in seconds.
+pub data PlainTower { meters: F64, bearing: F64, offset: F64 }
+
+// The tolerance and the longest delay are in samples.
+pub data PlainMemory {
+  capacity: Int,
+  tolerance: F64,
+  longest: F64,
+  sample_rate: F64,
+  readings: List<PlainReading> = [],
+}
+
+// An accepted reading gives the delay to move each tap to, or none to leave it alone.
+pub type Verdict = failed_sensor | out_of_range(tap: Size) | accepted(List<F64?>)
+
+// The reading's values and the towers have to be in range.
+pub fn PlainMemory.follow(
+  edit self,
+  towers: [PlainTower],
+  taps: [PlainTap],
+  reading: PlainReading,
+) -> Verdict {
+  if @readings.size == @capacity {
+    usual = median(@readings.map(earlier => earlier.celsius))
+    if (reading.celsius - usual).abs() > 10.0 { return :failed_sensor }
+  }
+
+  readings = copy (@readings + [reading]).last_items(@capacity)
+  var moves = List<F64?>()
+  for tap, tower in towers {
+    middle = median(readings.map(remembered => seconds_late(tower, remembered) * @sample_rate))
+    rounded = (middle + 0.5).floor()
+    if not 1.0 <= rounded <= @longest { return :out_of_range(tap) }
+    target = taps[tap].target
+    is_close = target == target.floor() and (target - middle).abs() <= @tolerance
+    moves.push(if readings.size < @capacity or is_close { none } else { rounded })
+  }
+
+  @readings = readings
+  :accepted(moves)
+}
+
+pub fn seconds_late(tower: PlainTower, reading: PlainReading) -> F64 {
+  celsius = reading.celsius
+  vapor = reading.humidity / 100.0 * 0.00603 * (17.62 * celsius / (243.12 + celsius)).exp()
+  headwind = reading.wind_speed * (reading.wind_bearing - tower.bearing).to_radians().cos()
+  tower.meters / ((1.0 + 0.16 * vapor) / travel_seconds(1.0, celsius) - headwind) + tower.offset
+}
+
+fn median(values: [F64]) -> F64 {
+  sorted = values.sorted()
+  (sorted[(sorted.size - 1) / 2] + sorted[sorted.size / 2]) / 2.0
+}
