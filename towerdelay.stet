@@ -5,7 +5,7 @@
 
 pub module
 
-part rules/laws, rules/line
+part rules/laws, rules/line, rules/weather
 
 // A panic would silence the show. This also proves that every read is inside the ring.
 must not panic
@@ -15,7 +15,8 @@ import ./core/delay {
   Delay, fraction, from_duration, from_samples, max_samples, nearest_whole, one_sample, to_samples,
   to_ticks,
 }
-import ./core/memory as memories { Memory }
+import ./core/median { is_median, median }
+import ./core/memory as memories { Memory, is_sudden }
 import ./core/playback { chunk_frames, reach }
 import ./core/quiet { QuietRuns }
 import ./core/ring { Ring }
@@ -141,7 +142,7 @@ pub type DelayLine {
   claim holds_newest(@sound.recent(), @show) and @quiet.heard == @show
   claim @settings.is_valid() and @settings.gives(@limits) and @quiet.level == @settings.quiet_level
   claim @sound.capacity == reach(@limits.longest) + chunk_frames
-  claim @quiet.recent().size == @sound.capacity
+  claim @quiet.recent().size == @sound.capacity and @memory.capacity == @settings.memory
   claim every tap in @taps { tap.stays_within(@limits.longest) and tap.fades_by(@limits) }
 
 // Makes a line with a tap for each delay, in samples.
@@ -155,7 +156,9 @@ pub fn DelayLine.new(delays: [F64], settings: Settings = Settings {}) -> DelayLi
     result.sound.recent().all(sample => sample == 0) and result.show.size == 0
   }
 
-  claim if succeeds { are_placed(result.taps, delays) }
+  claim if succeeds {
+    are_placed(result.taps, delays) and result.memory.recent().size == 0
+  }
 
   if settings.sample_rate < 1 { fail :bad_setting(:sample_rate) }
   limits = settings.limits()
@@ -190,6 +193,7 @@ pub fn DelayLine.for_towers(
   claim if succeeds {
     result.settings == settings
       and result.show.size == 0
+      and result.memory.recent().size == 0
       and are_placed(result.taps, towers.map(tower => settings.delay_for(tower, celsius)))
   }
 
@@ -319,9 +323,40 @@ pub fn DelayLine.follow(
   require towers.size == @tap_count()
   claim never allocates
   claim never frees
+  claim terminates
+
+  spec remembered = (old self).counting(reading)
+  claim succeeds == (old self).accepts(towers, reading)
+  claim if succeeds { identical(@memory.recent(), remembered) } else { identical(self, old self) }
+  claim identical(self, DelayLine { ..old self, taps: @taps, memory: @memory })
+  claim @taps.size == old @taps.size
+  claim if remembered.size < @settings.memory { @taps == old @taps }
+  claim if succeeds and remembered.size == @settings.memory {
+    every tap, tower in towers {
+      @settings.has_followed(
+        (old @taps)[tap],
+        @taps[tap],
+        @settings.middle_of(tower, remembered),
+        deadline,
+      )
+    }
+  }
+
+  // So no tower is left out of time, and strays can't send one astray.
+  claim if succeeds and remembered.size == @settings.memory {
+    every tap, tower in towers {
+      @settings.is_in_time(@taps[tap], @settings.middle_of(tower, remembered))
+    }
+  }
+
+  claim every tap, tower in towers {
+    @taps[tap] == (old @taps)[tap] or @settings.heeds_most(@taps[tap].target, tower, remembered)
+  }
 
   latest = reading.checked_air()
   for tap, tower in towers {
+    invariant every earlier in towers[..tap] { earlier.is_valid() }
+
     if not tower.meters >= 0.0 { fail :bad_distance(tap) }
     if not 0.0 <= tower.bearing <= 360.0 { fail :bad_bearing(tap) }
   }
@@ -331,18 +366,39 @@ pub fn DelayLine.follow(
   // This is a copy, since the reading may yet be refused.
   var memory = @memory
   memory.remember(latest)
+  prove identical(memory.recent(), remembered)
   for tap, tower in towers {
-    _ = checked_whole(tap, tower.middle_delay(memory, @settings.sample_rate), @limits.longest)
+    invariant every earlier in towers[..tap] {
+      @settings.fits(@settings.middle_of(earlier, remembered))
+    }
+
+    _ = checked_whole(tap, @settings.middle_delay(tower, memory), @limits.longest)
   }
 
   @memory = memory
   if not @memory.is_full() { return }
   for tap, tower in towers {
-    middle = tower.middle_delay(@memory, @settings.sample_rate)
+    invariant every later in tap..towers.size { @taps[later] == (old @taps)[later] }
+    invariant every earlier in 0..tap {
+      @settings.has_followed(
+        (old @taps)[earlier],
+        @taps[earlier],
+        @settings.middle_of(towers[earlier], remembered),
+        deadline,
+      )
+    }
+
+    middle = @settings.middle_delay(tower, @memory)
     target = checked_whole(tap, middle, @limits.longest)
     if not @settings.tolerates(@taps[tap].target, middle) {
       @taps[tap].aim(target, frames_until(deadline, @settings.sample_rate), @limits)
     }
+  }
+
+  prove every tap, tower in towers {
+    @taps[tap] == (old @taps)[tap] or @settings.heeds_most(@taps[tap].target, tower, remembered)
+  } by {
+    strays_are_outvoted(@settings, tower, remembered)
   }
 }
 
@@ -351,6 +407,7 @@ pub fn DelayLine.follow(
 pub fn DelayLine.forget_readings(edit self) {
   claim never allocates
   claim never frees
+  claim @memory.recent().size == 0 and identical(self, DelayLine { ..old self, memory: @memory })
 
   @memory.clear()
 }
@@ -375,7 +432,7 @@ pub fn DelayLine.process(edit self, mix: [i32], edit out: [i32]) {
   // Every tap moves, and plays each sample, just as rules/motion.stet says. None of the
   // crossfades in that meets the music, unless its deadline has come.
   spec scene = (old self).scene(mix)
-  claim @settings == old @settings
+  claim @settings == old @settings and identical(@memory, old @memory)
   claim every index, before in old @taps {
     before.state().performs(scene, channel(out, index, mix.size), @taps[index].state())
       and fades_quietly(before.state(), scene, mix.size)
@@ -538,11 +595,12 @@ fn Tower.samples_at(self, meters_per_second: F64, sample_rate: Int) -> F64 {
 }
 
 // This is in ticks, and may be out of range.
-fn Tower.middle_delay(self, memory: Memory, sample_rate: Int) -> Int {
+fn Settings.middle_delay(self, tower: Tower, memory: Memory) -> Int {
   require memory.recent().size > 0
+  claim result == @middle_of(tower, memory.recent())
 
-  heading = Heading(@bearing)
-  memory.middle(weather => to_ticks(@samples_at(weather.speed_toward(heading), sample_rate)))
+  heading = Heading(tower.bearing)
+  memory.middle(weather => to_ticks(tower.samples_at(weather.speed_toward(heading), @sample_rate)))
 }
 
 fn Reading.checked_air(self) -> Air fails Problem {

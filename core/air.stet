@@ -35,6 +35,7 @@ pub data Air { celsius: F64, still_speed: F64, wind_speed: F64, wind_from: Headi
 // `humidity` is relative, in percent, and `wind_bearing` is where the wind blows from.
 pub fn Air.new(celsius: F64, humidity: F64, wind_speed: F64, wind_bearing: F64) -> Air {
   require -90.0 <= celsius <= 60.0
+  claim result.celsius == celsius
 
   dry_speed = speed_of_sound(celsius) else panic("the temperature is in range")
 

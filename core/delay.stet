@@ -30,7 +30,11 @@ pub fn from_samples(samples: F64) -> Delay? {
 
 // Rounds to the nearest tick, even if that's out of range. A number that's too large for an Int
 // gives the nearest Int, so it keeps its place in a median.
-pub fn to_ticks(samples: F64) -> Int { (samples * F64(one_sample)).round().to_int_clamped() }
+pub fn to_ticks(samples: F64) -> Int {
+  claim if 0.0 <= samples <= 1e9 { is_near(result, samples) }
+
+  (samples * F64(one_sample)).round().to_int_clamped()
+}
 
 // Rounds to the nearest whole sample, halves up. Returns none if that's out of range.
 pub fn nearest_whole(ticks: Int) -> Delay? {

@@ -60,10 +60,23 @@ pub fn Memory.middle(self, measure: pure fn(Air) -> Int) -> Int {
 
 // Whether this temperature has to be a failed sensor's.
 pub fn Memory.contradicts(self, celsius: F64) -> Bool {
+  claim result == (@recent().size == @capacity and is_sudden(celsius, @recent()))
+
   if not @is_full() { return false }
   middle = @middle(air => billionths(air.celsius))
   (i128(billionths(celsius)) - middle).abs() > billionths(largest_jump)
 }
 
 // As floats, 15.1 and 25.1 are a little more than 10 apart.
-fn billionths(celsius: F64) -> Int { (celsius * 1e9).round().to_int_clamped() }
+fn billionths(celsius: F64) -> Int {
+  claim if -90.0 <= celsius <= 60.0 { (F64(result) - celsius * 1e9).abs() <= 0.501 }
+
+  (celsius * 1e9).round().to_int_clamped()
+}
+
+// This temperature is more than 10 °C from the median of those remembered.
+pub spec fn is_sudden(celsius: F64, remembered: [Air]) -> Bool {
+  1 <= remembered.size <= 255
+    and (billionths(celsius) - median(remembered.map(air => billionths(air.celsius)))).abs()
+      > 10_000_000_000
+}
