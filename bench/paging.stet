@@ -3,7 +3,7 @@
 //
 // This counts page faults, so it's for Linux, and is run by hand.
 import io
-import towerdelay { DelayLine, Settings, Tower }
+import towerdelay { DelayLine, Reading, Settings, Tower }
 
 const block_frames = 128
 const towers = List.filled_by(64, tap => Tower { meters: 10.0 * F64(tap + 1) })
@@ -15,11 +15,12 @@ fn page_faults() -> Int {
 
 // Goes once around the ring, with glides and crossfades on the way.
 fn faults_in_a_show(longest_delay: Duration) -> Int {
-  settings = Settings { longest_delay }
+  settings = Settings { longest_delay, memory: 255 }
   var line = DelayLine.for_towers(towers, celsius: 32.0, settings)
   var mix = [i32.max_value(); block_frames], out = List.filled(towers.size * block_frames, i32(1))
   before = page_faults()
   line.align(towers, celsius: 22.0, deadline: 1s)
+  for _ in 0..settings.memory { line.follow(towers, Reading { celsius: 22.0 }, deadline: 1s) }
   for _ in 0..(longest_delay + 1s).seconds() * settings.sample_rate / block_frames {
     line.process(mix, edit out)
   }

@@ -1,5 +1,5 @@
 // Runs the package at its limits, and at the size of a large festival.
-import towerdelay { DelayLine, Settings, Tower }
+import towerdelay { DelayLine, Reading, Settings, Tower }
 
 const block_frames = 4096
 
@@ -46,7 +46,24 @@ fn sixty_four_towers() {
   }
 }
 
+// The farthest tower needs nearly all of the longest ring, and two readings in five are gales.
+fn largest_memory() {
+  towers = List.filled_by(64, tap => Tower { meters: 1390.0 * F64(tap + 1), bearing: F64(5 * tap) })
+  settings = Settings { sample_rate: 65_536, longest_delay: 256s, memory: 255 }
+  var line = DelayLine(List.filled(towers.size, 1.0), settings)
+  for count in 0..4 * 255 {
+    wind_speed = if count % 5 < 3 { 0.0 } else { 40.0 }
+    line.follow(towers, Reading { celsius: 30.0, wind_speed, wind_bearing: F64(count % 360) })
+  }
+
+  still = DelayLine.for_towers(towers, celsius: 30.0, settings)
+  for tap in 0..towers.size {
+    if line.target(tap) != still.delay(tap).round() { panic("a gale has moved a tower") }
+  }
+}
+
 fn main() {
   longest_ring()
   sixty_four_towers()
+  largest_memory()
 }
