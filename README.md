@@ -1,23 +1,23 @@
 # towerdelay
-A multi-tap delay ring that keeps distant loudspeaker towers in time with the stage. You write the mix in, and get a delayed copy for each tower. As the air cools and sound slows down, each tower follows: by a slow glide if the correction is small, and by a crossfade in a quiet moment if it's large.
+A multi-tap delay ring that keeps distant loudspeaker towers in time with the stage. You write the mix in, and get a delayed copy for each tower. As the weather changes the speed of sound, each tower follows: by a slow glide if the correction is small, and by a crossfade in a quiet moment if it's large.
 
 Add it to a program with `stet add PATH/TO/THIS/FOLDER festival/towerdelay`.
 
 ```stet
-import festival/towerdelay { DelayLine, Problem, Tower }
+import festival/towerdelay { DelayLine, Problem, Reading, Tower }
 
-const towers = [Tower { meters: 60.0 }, Tower { meters: 140.0, offset: 10ms }]
+const towers = [Tower { meters: 60.0 }, Tower { meters: 140.0, offset: 10ms, bearing: 30.0 }]
 
-// Call this on the audio thread for each block, with the thermometer's reading if it's new.
-fn play_block(edit line: DelayLine, mix: [i32], edit out: [i32], reading: F64?) -> Problem? {
+// Call this on the audio thread for each block, with the weather station's reading if it's new.
+fn play_block(edit line: DelayLine, mix: [i32], edit out: [i32], reading: Reading?) -> Problem? {
   claim never allocates
   claim never frees
 
   line.process(mix, edit out)
 
   // A bad reading changes nothing. Don't log it here, since that allocates and can block.
-  if reading is some(celsius) {
-    line.align(towers, celsius, deadline: 20s) catch problem { return problem }
+  if reading is some(weather) {
+    line.follow(towers, weather, deadline: 20s) catch problem { return problem }
   }
 
   none
@@ -28,20 +28,43 @@ fn main() {
 
   // The first tower's part is out[..128], and the second's is out[128..].
   var mix = [i32(0); 128], out = [i32(0); 2 * 128]
-  refused = play_block(edit line, mix, edit out, reading: 27.5)
-  (near, far) = (line.motion(0), line.motion(1))
+  reading = Reading { celsius: 27.5, humidity: 85.0, wind_speed: 3.0, wind_bearing: 45.0 }
 
-  // A real program passes these to another thread to report.
-  if refused is some(problem) { Log.line("{problem}") }
+  // Nothing moves until the line has 61 readings.
+  for _ in 0..61 {
+    refused = play_block(edit line, mix, edit out, reading)
+
+    // A real program passes this to another thread to report.
+    if refused is some(problem) { Log.line("{problem}") }
+  }
+
+  (near, far) = (line.motion(0), line.motion(1))
   Console.print("{near.name}, {far.name}")  // gliding, waiting
 }
 ```
 
-Samples are `i32`s that use the whole range, so shift 24-bit audio left by 8. A line has one owner, so call `align` on the audio thread, between blocks.
+Samples are `i32`s that use the whole range, so shift 24-bit audio left by 8. A line has one owner, so call `follow` and `align` on the audio thread, between blocks.
 
-**Check your thermometer's readings before you pass them on.** `align` believes any temperature from -90 °C to 60 °C, however sudden, and a small correction ends a wait. So one stray reading can move a tower, or cancel its deadline. A failed sensor's 0 is believed too, and on a 30 °C night that makes a 200 m tower 31 ms late.
+**Give a live sensor's readings to `follow`, and not to `align`.** `align` believes any temperature from -90 °C to 60 °C, however sudden, and a small correction ends a wait. So one stray reading can move a tower, or cancel its deadline. A failed sensor's 0 is believed too, and on a 30 °C night that makes a 200 m tower 31 ms late.
 
-demo/main.stet follows three towers through a cooling evening. Build it with `stet build demo/main.stet -o tmp/demo`, and run `tmp/demo`.
+demo/main.stet follows three towers through a cooling evening, with a stray reading and a failed sensor. Build it with `stet build demo/main.stet -o tmp/demo`, and run `tmp/demo`.
+
+## Following a weather station
+A `Reading` has `celsius` (-90 to 60), a relative `humidity` (0 to 100%), a `wind_speed` (0 to 40 m/s) and the `wind_bearing` that the wind blows from. A tower's `bearing` is its direction from the stage. Bearings are from 0 to 360 degrees, and all of these but `celsius` are 0 if left out.
+
+Sound goes toward a tower at its dry speed × (1 + 0.16 v) − `wind_speed` × cos(`wind_bearing` − `bearing`), where v = `humidity`/100 × 0.00603 × e^(17.62 `celsius` / (243.12 + `celsius`)).
+
+The line remembers the latest readings that it accepted, and they move nothing until that memory is full. Each of them gives a tower a delay, by the tower as it's given in this call, and their median is its *middle delay*. A tap whose target is a whole sample within `tolerance` of that is left alone, and so is its deadline. Any other is moved to the nearest whole sample, halves up, as by `move`. So a tower comes to rest where it plays the mix exactly.
+
+A reading is refused, and isn't remembered, if:
+- any of its values, or a tower's distance or bearing, is out of range or isn't a number.
+- the memory is full, and its temperature is more than 10 °C from the median of those remembered. That's `:failed_sensor`.
+- a tower's rounded middle delay, counting this reading, would be under one sample or over `longest_delay`. That's checked while the memory fills too.
+
+**It has limits.**
+- A sensor that's wrong from the start, or by 10 °C or less, is believed once it has most of the memory. So is a wrong humidity or wind that's in range.
+- After a real jump of more than 10 °C, every reading is refused until the operator empties the memory with `forget_readings`. So are a mended sensor's, if it was that far out from the start.
+- A real change is followed only once it has most of the memory, which by default takes 31 readings.
 
 ## Calls
 | Call | What it does |
@@ -49,12 +72,14 @@ demo/main.stet follows three towers through a cooling evening. Build it with `st
 | `DelayLine.for_towers(towers, celsius, settings)` | Makes a line with a tap for each tower. `settings` may be left out. |
 | `DelayLine(delays, settings)` | Makes one from delays in samples, which may have fractions. |
 | `process(mix, edit out)` | Plays a block of any size. `out` has to hold `tap_count()` such blocks, one after another. |
-| `align(towers, celsius, deadline)` | Starts moving every tap to its tower's delay at this temperature. It needs a tower for each tap. |
-| `move(tap, samples, deadline)` | Starts moving one tap. In both calls the deadline is 30 s if it's left out. |
+| `follow(towers, reading, deadline)` | Takes one raw weather reading, and keeps the towers in time. It needs a tower for each tap. |
+| `forget_readings()` | Empties the memory of readings, and moves nothing. |
+| `align(towers, celsius, deadline)` | Starts moving every tap to its tower's delay in dry, still air at this temperature. It needs a tower for each tap. |
+| `move(tap, samples, deadline)` | Starts moving one tap. Here and in `follow` and `align`, the deadline is 30 s if it's left out. |
 | `delay(tap)`, `target(tap)` | Where a tap is and where it's going, in samples. |
 | `motion(tap)` | `:steady`, `:gliding`, `:waiting` or `:crossfading`. |
 
-A bad setting, distance, temperature or delay fails with a `Problem`. A tap that doesn't exist, or an `out` or `towers` of the wrong size, is the caller's bug, and panics.
+A bad setting, tower, reading or delay fails with a `Problem`. A tap that doesn't exist, or an `out` or `towers` of the wrong size, is the caller's bug, and panics.
 
 | Setting | Default | Meaning |
 |-|-|-|
@@ -64,6 +89,8 @@ A bad setting, distance, temperature or delay fails with a `Problem`. A tap that
 | `largest_glide` | 2 ms | A correction of more than this is large. |
 | `crossfade` | 50 ms | How long a full crossfade takes, from one sample to 2^24. |
 | `quiet_level` | -40 dBFS | The largest sample that counts as quiet. |
+| `memory` | 61 | How many readings `follow` remembers. It has to be odd, from 1 to 255. |
+| `tolerance` | 0.5 ms | How far `follow` lets a target be from its middle delay. It can be 0, and isn't rounded to frames. |
 
 A near tower can't see a full crossfade ahead. So a crossfade that begins before its deadline has no more frames than there are whole samples in the shorter of its old and new delays. One that begins at or after its deadline keeps its full length.
 
@@ -79,23 +106,29 @@ bench/main.stet times 64 towers at 96 kHz, in blocks of 128 frames. On one core 
 | Gliding | 1.5 ns | 0.9% |
 | Crossfading | 2.3 ns | 1.4% |
 
+With 64 towers and 255 readings, a call of `follow` takes about 0.35 ms, and 99% take under 0.45 ms. That's a quarter to a third of one such block, so leave room for it, and pass at most one reading between two blocks.
+
 ## What's proved
 These hold for every sample rate, setting, number of towers and size of block. They're stated from the caller's own settings and deadlines, and of the whole mix since the line was made.
 
-- **Exact taps.** A steady tap at a whole-sample delay plays the mix bit for bit, whatever the other taps do. A tower that's placed by its distance is nearly always between samples, so this seldom applies to it.
+- **Exact taps.** A steady tap at a whole-sample delay plays the mix bit for bit, whatever the other taps do. `follow` puts towers on whole samples, but `for_towers` and `align` nearly always leave them between two.
 - **No stale sound.** Every sample that a tap plays is made from the mix at that tap's delay, or from the silence before the mix. None comes from sound that's overwritten or still to come.
 - **Glides.** A correction of up to `largest_glide` moves toward its target and never past it, and begins no crossfade. Once any earlier crossfade has ended, it goes at `glide_ppm`, rounded down to 2^-28 of a sample in each frame, and never faster.
 - **Deadlines.** A larger correction never glides. Its crossfade begins at the first quiet passage or at the stated deadline, whichever is sooner, or else as an earlier crossfade ends. A passage has to be as long as a full crossfade and the jump together, plus three samples. A new large correction can't put the deadline off, but a small one cancels it.
 - **Quiet.** A crossfade that begins before its deadline plays, skips and repeats no sample of the mix over `quiet_level`, however near the tower is, and whatever the band does next.
-- **Lengths.** A crossfade lasts for `crossfade`, or if it begins before its deadline, for the whole samples in its shorter delay if that's less. Once it has begun, no `move` or `align` changes its length or its two delays.
+- **Lengths.** A crossfade lasts for `crossfade`, or if it begins before its deadline, for the whole samples in its shorter delay if that's less. Once it has begun, no `move`, `align` or `follow` changes its length or its two delays.
 - **The sound.** Between samples, a tap is within 49 of the exact Catmull-Rom curve, clipped at full scale. A crossfade of any length is within 9 of the straight line between its two sides. The last bit of a 24-bit sample is 256.
 - **Blocks.** Cutting a block in two changes no bit of the output, and no tap's motion.
 - **Towers.** `for_towers` and `align` give each tap its own tower's distance divided by the speed of sound, plus its offset. That speed is 331.3 m/s at 0 °C, and goes as the root of the absolute temperature. `align` gives each tap the stated deadline, as `move` does, and `move` leaves the other taps alone.
-- **Refusals.** Making a line, `move` and `align` succeed just when the settings, temperature, distances and delays are in range. A `move` or an `align` that's refused changes nothing.
-- **Real time.** `process`, `move` and `align` never allocate or free heap memory. `process` always ends, and nothing panics except on the caller's bugs above.
+- **The memory.** It holds just the latest readings that `follow` accepted since the line was made or `forget_readings` was called. No other call changes it. `forget_readings` moves nothing, and nor does `follow` until the memory is full.
+- **Following.** Once an accepted reading leaves the memory full, every tap's target is a whole sample, within `tolerance` of its middle delay, or half a sample if that's more. A tap whose target was already a whole sample within `tolerance` is left just as it was. Any other gets an ordinary move to the nearest whole sample, with the stated deadline.
+- **Strays.** While most of a full memory is good readings, `follow` sends no tower more than half a sample outside the delays that the good ones give, whatever the rest say.
+- **Refusals.** Making a line, `move` and `align` succeed just when the settings, temperature, distances and delays are in range. `follow` is refused in just the three cases above. A `move`, an `align` or a `follow` that's refused changes nothing.
+- **Real time.** `process`, `move`, `align`, `follow` and `forget_readings` never allocate or free heap memory. `process` and `follow` always end, and nothing panics except on the caller's bugs above.
 
 Where the proofs stop:
 - A tower's delay is its formula in floating point. Converting a delay to or from fixed point is proved to within 2e-8 of a sample, so what happens closer than that to a limit is only tested. So is that a whole number converts exactly, though the test tries them all.
+- The rules for `follow` are proved from the speed of sound that the code works out for each reading and bearing. That this speed is the formula above is only tested. Each reading's delay and the tolerance are converted to fixed point, as other delays are, and temperatures are compared to a billionth of a degree.
 - Quiet is judged on the samples of the mix. The curve between quiet samples can peak a quarter higher than `quiet_level`, in a crossfade or out of one.
 - The compiler checks allocation in this package's native build. To check it in your own program, claim it as the example does. A JavaScript build isn't checked, and its inner loops use BigInts, so expect it to allocate.
 - The rules for each frame are in rules/motion.stet and rules/sound.stet, and `process` is proved to follow them. Whether they're the right rules for a show is for a listener to judge.
@@ -107,9 +140,11 @@ That a tap exists, and that `out` and `towers` are the right size.
 - The defaults in the tables above.
 - Which `Problem` a refusal gives, and its message.
 - That the speed of sound matches the published table for dry air.
+- The effect of humidity and wind on that speed.
+- That while the memory is filling, the median of an even number of delays is halfway between the middle two. It's proved to be somewhere between them.
 - The losses at 10 and 15 kHz.
 - That a new line already has all its pages of memory. bench/paging.stet checks that on Linux, and is run by hand. The package doesn't lock them, so the system may still swap them out.
 
-As a check on the rules themselves, random shows are compared with a plain floating-point model, to a quarter of a 24-bit sample's last bit. They run at 1 to 192 kHz, with `move` and `align`, and one evening runs on the default settings. One script runs the longest ring and 64 towers, and another proves and runs the example above.
+As a check on the rules themselves, random shows are compared with a plain floating-point model, to a quarter of a 24-bit sample's last bit. They run at 1 to 192 kHz, with `move` and `align`, and one evening runs on the default settings. Others run `follow` beside a plain memory, in drawn weather with strays. One script runs the longest ring, 64 towers and the largest memory, and another proves and runs the example above.
 
 The speeds aren't checked by any test. It hasn't been run on a real sound system, and nobody has listened to it.
