@@ -1,7 +1,7 @@
 # Notes
 
 ## Open questions
-- **Is a delay that's out of range refused while the memory is still filling?** It is. The ticket says "already full" only of a failed sensor, and otherwise a memory could nearly fill with readings that get every later one refused. The median of an even number of delays is then halfway between the middle two. The alternative is to check nothing until the reading that fills the memory.
+None.
 
 ## What must always hold
 1. A steady tower at a whole-sample delay plays the mix exactly, bit for bit.
@@ -9,9 +9,11 @@
 3. A small correction never moves a tower faster than the glide limit, or past its target.
 4. A large correction waits for a quiet passage or for its deadline, and never waits longer.
 5. Each tower's delay is the time that sound takes to reach it through tonight's air. Once a reading that `follow` accepts leaves the memory full, every tap's target is a whole sample, within the tolerance of its middle delay, or half a sample if that's more.
-6. Once the line is made, nothing allocates, however many towers there are. That includes `follow` and `forget_readings`.
-7. A crossfade that begins before its deadline plays, skips and repeats no sound over the quiet level, however near the tower is, and whatever the band does next.
+6. Once the line is made, nothing allocates, however many towers there are. That includes `follow`, `forget_readings`, `set_quiet_level` and `quiet_level`.
+7. A crossfade that begins before its deadline plays, skips and repeats no sound over the quiet level that the line had as it began, however near the tower is, and whatever the band does next.
 8. While most of a full memory is good readings, no stray, however wild, sends a tower more than half a sample outside the delays that the good ones give.
+9. Setting the quiet level that a line already has changes nothing that it plays or does.
+10. A line whose quiet level is set before its first block behaves just as one that was made with that level.
 
 ## Other rules
 - The glide limit is both a speed and a size. `glide_ppm` limits how fast a tap glides, and `largest_glide` divides small corrections from large ones.
@@ -20,6 +22,7 @@
 - `for_towers` and `align` don't round a delay to a whole sample, so a steady tower loses up to 2.5 dB at 15 kHz.
 - Quiet is judged on the sound that the tower is about to play, and not on what the stage is playing now. One quiet passage has to cover a full crossfade at both delays and everything between them, so a longer jump needs a longer passage.
 - A tower whose old or new delay is shorter than the crossfade can't see a full one ahead, so its passage ends with the newest sound. That passage is no shorter for it, so a tiny hole in the music never counts as a pause.
+- From the next frame, a new quiet level judges the whole of a passage, including sound that arrived before the call. Otherwise a lower level would break rule 7, and a higher one rule 4. A level that's replaced before any frame is processed has no effect.
 - The silence before the first sample counts as written, and as quiet.
 - A correction is measured from where the tap is now, or from where its crossfade will leave it. A tap that's waiting stays where it is.
 - A deadline is counted in frames processed, and not by the clock. Lengths of time are rounded down to whole frames, except for `largest_glide`, `tolerance` and a tower's `offset`.
@@ -31,6 +34,7 @@
 - If the air cools until one tower needs more than `longest_delay`, `align` is refused, and no tower follows it.
 - `follow` reports the first fault that it finds, in this order: the reading's values, each tower's distance and bearing, a failed sensor, and each tower's delay. An infinite distance is a delay that's out of range, as it is for `align`.
 - The check for a failed sensor compares temperatures to a billionth of a degree, so 15.1 and 25.1 are just 10 °C apart.
+- A middle delay that's out of range is refused while the memory is filling too. The median of an even number of delays is then halfway between the middle two.
 - One reading may give a delay that's out of range, so long as the middle delay isn't.
 - A tap that `follow` leaves alone doesn't take that call's deadline, even if it's sooner. With a tolerance under half a sample, a tap may be moved to the target that it already has, and then it does.
 - The memory counts readings, and not time. An old reading counts as much as a new one until it's pushed out.
