@@ -35,7 +35,7 @@ import ./rules/units { frames_of, is_near, ticks_of, ticks_per_sample }
 pub data Settings {
   sample_rate: Int = 48_000,
 
-  // This sizes the ring. Sound travels about 340 meters in a second.
+  // This and `crossfade` size the ring. Sound travels about 340 meters in a second.
   longest_delay: Duration = 2s,
 
   // The fastest that a tap glides, in samples of delay for each million frames. A glide bends the
@@ -50,6 +50,7 @@ pub data Settings {
   crossfade: Duration = 50ms,
 
   // A passage is quiet if no sample in it is further from 0 than this, which is -40 dBFS.
+  // `set_quiet_level` changes it during the show.
   quiet_level: i32 = i32.max_value() / 100,
 
   // How many of the latest readings `follow` remembers. It has to be odd, from 1 to 255.
@@ -141,7 +142,7 @@ pub type DelayLine {
 }
   claim holds_newest(@sound.recent(), @show) and @quiet.heard == @show
   claim @settings.is_valid() and @settings.gives(@limits) and @quiet.level == @settings.quiet_level
-  claim @sound.capacity == reach(@limits.longest) + chunk_frames
+  claim @sound.capacity == ring_size(@limits)
   claim @quiet.recent().size == @sound.capacity and @memory.capacity == @settings.memory
   claim every tap in @taps { tap.stays_within(@limits.longest) and tap.fades_by(@limits) }
 
@@ -171,8 +172,7 @@ pub fn DelayLine.new(delays: [F64], settings: Settings = Settings {}) -> DelayLi
     placed.push(Tap(checked_delay(tap, samples, limits.longest)))
   }
 
-  // With a chunk to spare, writing one never overwrites what the longest tap is about to read.
-  capacity = reach(limits.longest) + chunk_frames
+  capacity = ring_size(limits)
   DelayLine {
     settings,
     limits,
@@ -412,6 +412,35 @@ pub fn DelayLine.forget_readings(edit self) {
   @memory.clear()
 }
 
+// The largest sample that now counts as quiet.
+pub fn DelayLine.quiet_level(self) -> i32 {
+  claim never allocates
+  claim never frees
+  claim result == @settings.quiet_level
+
+  @settings.quiet_level
+}
+
+// From the next frame, every tap judges its passage by this level, including the sound that has
+// already arrived. A crossfade that has begun goes on. A new level takes one pass over the ring.
+pub fn DelayLine.set_quiet_level(edit self, level: i32) fails Problem {
+  claim never allocates
+  claim never frees
+  claim terminates
+  claim if level < 0 { fails :bad_setting(:quiet_level) } else { succeeds }
+  claim if succeeds {
+    @settings == Settings { ..old @settings, quiet_level: level }
+  }
+
+  claim identical(self, DelayLine { ..old self, settings: @settings, quiet: @quiet })
+  claim if fails or level == (old self).quiet_level() { identical(self, old self) }
+
+  if level < 0 { fail :bad_setting(:quiet_level) }
+  if level == @settings.quiet_level { return }
+  @settings.quiet_level = level
+  @quiet.set_level(level, @sound.recent())
+}
+
 // Takes a block of the mix, of any size, and writes a block for each tap, one after another in
 // `out`. A tap plays silence until the start of the mix reaches it.
 pub fn DelayLine.process(edit self, mix: [i32], edit out: [i32]) {
@@ -542,7 +571,7 @@ fn play(
   scene: ProofOnly<Scene>,
 ) {
   require out.size <= chunk_frames
-  require sound.size == quiet_runs.size == reach(limits.longest) + chunk_frames
+  require sound.size == quiet_runs.size == ring_size(limits)
   proved require tap.stays_within(limits.longest) and tap.fades_by(limits)
   proved require limits.keep(scene.pace) and scene.pace.quiet_level >= 0
   proved require scene.now + out.size == scene.mix.size and holds_newest(sound, scene.mix)
@@ -583,6 +612,11 @@ fn play(
     done = end
   }
 }
+
+// A near tower's quiet passage can begin up to a crossfade further back than any tap reads, and a
+// new quiet level has to judge all of it. With a chunk to spare, writing one never overwrites what
+// a tap is about to need.
+fn ring_size(limits: Limits) -> Size { reach(limits.longest) + limits.fade_length + chunk_frames }
 
 fn Tower.samples_late(self, tap: Size, meters_per_second: F64, sample_rate: Int) -> F64
     fails Problem {

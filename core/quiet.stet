@@ -45,14 +45,34 @@ pub fn QuietRuns.listen(edit self, chunk: [i32]) {
     run_ignores_later_sound(@heard, chunk, frame, @level)
   }
 
-  var counts = [i32(0); chunk_frames], run = Int(@recent()[@runs.capacity - 1])
-  for k, sample in chunk {
-    invariant run == quiet_run(heard, start + k - 1, @level)
+  _ = count(edit @runs, chunk, @level, @recent()[@runs.capacity - 1])
+  @heard = proof_only(@heard + chunk)
+}
 
-    run = if Int(sample).abs() <= @level { min(run + 1, endless) } else { 0 }
+// Counts every run again, from the sound's ring. What came before that is forgotten, and is taken
+// to be quiet. So no passage that a tap asks about may begin before the ring does.
+pub fn QuietRuns.set_level(edit self, level: i32, sound: [i32]) {
+  require sound.size == @recent().size
+  claim @recent().size == (old self).recent().size
+  claim @heard == old @heard and @level == level
+
+  @level = level
+  var run = endless
+  for start in 0..sound.size by chunk_frames {
+    run = count(edit @runs, sound[start..min(start + chunk_frames, sound.size)], level, run)
+  }
+}
+
+// Adds the run of each frame in a chunk that follows `earlier` quiet frames, and returns the last.
+fn count(edit runs: Ring, chunk: [i32], level: i32, earlier: i32) -> i32 {
+  require chunk.size <= chunk_frames <= runs.capacity
+
+  var counts = [i32(0); chunk_frames], run = Int(earlier)
+  for k, sample in chunk {
+    run = if Int(sample).abs() <= level { min(run + 1, endless) } else { 0 }
     counts[k] = i32(run)
   }
 
-  @runs.write(counts[..chunk.size])
-  @heard = proof_only(@heard + chunk)
+  runs.write(counts[..chunk.size])
+  i32(run)
 }

@@ -1,0 +1,102 @@
+// Changing the quiet level during the show, on the default settings.
+import towerdelay { DelayLine, Motion, Settings, Tower }
+import ./helpers { hold, noise, play, read_out }
+
+const second = 48_000
+const music = 1_000_000_000
+const crowd = 38_000_000
+const usual_level = 21_474_836
+const raised_level = 68_000_000
+
+// A line whose one tap has been given a large correction in the middle of a song.
+fn moved_line(settings: Settings = Settings {}, deadline: Duration = 30s) -> DelayLine {
+  var line = DelayLine([24_000.0], settings)
+  hold(edit line, music, second)
+  line.move(0, 24_480.0, deadline)
+  line
+}
+
+test "a level that's at or over the crowd's lets a waiting tap use the gap between songs" {
+  level = i32(each(raised_level, crowd))
+  var line = moved_line()
+  line.set_quiet_level(level)
+  expect line.quiet_level() == level
+  hold(edit line, music, second)
+  hold(edit line, crowd, 24_482)
+  expect line.motion(0) == :waiting
+  hold(edit line, crowd, 1)
+  expect line.motion(0) == :crossfading
+}
+
+test "the gap is passed over if the level isn't set, or is just under the crowd's" {
+  var line = moved_line()
+  if each(true, false) { line.set_quiet_level(crowd - 1) }
+  hold(edit line, music, second)
+  hold(edit line, crowd, 5 * second)
+  expect line.motion(0) == :waiting
+}
+
+test "the level can be raised in the middle of a gap" {
+  var line = moved_line()
+  hold(edit line, crowd, 2 * second)
+  expect line.motion(0) == :waiting
+  line.set_quiet_level(raised_level)
+  hold(edit line, crowd, second)
+  expect line.motion(0) == :steady and line.delay(0) == 24_480.0
+}
+
+test "once the level is lowered, the tap waits for the deadline that it had" {
+  var line = moved_line(Settings { quiet_level: raised_level })
+  hold(edit line, music, second)
+  line.set_quiet_level(usual_level)
+  hold(edit line, music, second)
+  hold(edit line, crowd, 5 * second)
+  hold(edit line, music, 23 * second)
+  expect line.motion(0) == :waiting
+  hold(edit line, music, 1)
+  expect line.motion(0) == :crossfading
+}
+
+test "a crossfade that has begun goes on as it would have" {
+  var line = moved_line(deadline: 0s)
+  hold(edit line, music, 1000)
+  var untouched = copy line
+  line.set_quiet_level(0)
+  for (frames, motion) in [(1399, Motion.crossfading), (1, Motion.steady)] {
+    block = List.filled(frames, i32(music))
+    expect play(edit line, block) == play(edit untouched, block)
+    expect line.motion(0) == motion
+  }
+}
+
+test "turning the knob doesn't disturb a steady tap or a gliding one" {
+  var line = DelayLine([480.0, 1000.0])
+  line.move(1, 1048.0)
+  var untouched = copy line
+  for index, block in noise(second).chunks(480) {
+    line.set_quiet_level(if index % 2 == 0 { 0 } else { raised_level })
+    expect play(edit line, block) == play(edit untouched, block)
+  }
+
+  expect line.motion(0) == :steady and line.motion(1) == :gliding
+}
+
+test "a negative level is refused, and any other is accepted" {
+  var line = DelayLine([480.0])
+  expect line.set_quiet_level(-1) fails :bad_setting(:quiet_level)
+  expect line.quiet_level() == usual_level
+  for level in [0, i32.max_value()] {
+    line.set_quiet_level(level)
+    expect line.quiet_level() == level
+  }
+}
+
+test "the remembered readings are kept" {
+  towers = [Tower { meters: 200.0 }]
+  var line = DelayLine.for_towers(towers, celsius: 30.0, Settings { memory: 3 })
+  read_out(edit line, towers, [30.0, 30.0])
+  line.set_quiet_level(raised_level)
+  expect line.target(0) != 27_506.0
+  read_out(edit line, towers, [30.0])
+  expect line.target(0) == 27_506.0
+}
