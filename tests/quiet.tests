@@ -90,6 +90,49 @@ test "a move before the show begins is made at once" {
   expect line.delay(0) == 300.0 and line.motion(0) == :steady
 }
 
+test "a higher level counts the gap that's already on its way to the tower" {
+  var line = waiting_line(200.0, 205.0)
+  _ = play(edit line, List.filled(18, i32(101)) + List.filled(189, i32(102)))
+  line.set_quiet_level(101)
+  expect line.motion(0) == :waiting
+  _ = play(edit line, [102])
+  expect line.motion(0) == :crossfading
+}
+
+test "a lower level passes over a gap that's already on its way to the tower" {
+  var line = waiting_line(200.0, 205.0)
+  _ = play(edit line, List.filled(18, i32(100)) + loud(189))
+  line.set_quiet_level(99)
+  _ = play(edit line, loud(400))
+  expect line.motion(0) == :waiting
+}
+
+test "a new level judges a passage that begins long before the longest delay" {
+  (first_level, block_size) = (i32(each(0, 1000)), each(1, 256, 1000))
+  rig = Settings { ..settings, crossfade: 2s, quiet_level: first_level }
+  passage = 299 + 2000 + 3
+
+  // The passage is complete with the next frame, or else a loud sample is its first.
+  (quiet_frames, is_complete) = each((passage - 1, true), (passage - 2, false))
+  var line = DelayLine([1.0], rig)
+  _ = play(edit line, loud(400) + murmur(quiet_frames))
+  line.move(0, 300.0)
+  line.set_quiet_level(100)
+
+  // The shortened crossfade takes one frame, and the loud sound after that ends the gap.
+  _ = play_in_blocks(edit line, murmur(1) + loud(999), block_size)
+  expect line.delay(0) == if is_complete { 300.0 } else { 1.0 }
+}
+
+test "a crossfade that began in a gap goes on once the gap no longer counts as quiet" {
+  var line = waiting_line(200.0, 205.0)
+  _ = play(edit line, murmur(210))
+  expect line.motion(0) == :crossfading
+  var untouched = copy line
+  line.set_quiet_level(0)
+  expect play(edit line, loud(400)) == play(edit untouched, loud(400))
+}
+
 test "a negative quiet level is refused" {
   expect DelayLine([], Settings { quiet_level: -1 }) fails :bad_setting(:quiet_level)
 }
