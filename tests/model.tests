@@ -76,3 +76,50 @@ test "the size of the blocks makes no difference, to the bit" (rig: Rig, seed: u
     }
   }
 }
+
+// From a level that's refused to one at which all of a show is quiet. Some are just under the peak
+// of its quiet passages, so that they cut those into pieces.
+const levels: List<i32> = [-1, 0, quiet_level - 50, quiet_level - 5, quiet_level, i32.max_value()]
+
+test "the line plays what the plain taps do as the quiet level is turned" (rig: Rig, seed: u32) {
+  var pair = Pair(List.filled(tap_count, 20.0), rig.settings()), knob = random.new(~seed)
+  for step in any_show(seed) {
+    while knob.chance(0.4) { pair.set_quiet_level(levels[knob.below(levels.size)]) }
+    match step {
+      :move(tap, samples, deadline) => pair.move(tap, samples, deadline * 1ms)
+      :play(block) => pair.play(block)
+    }
+  }
+}
+
+// Takes the same step on both lines, which have to play and do just the same.
+fn step_alike(edit one: DelayLine, edit other: DelayLine, step: Step) {
+  match step {
+    :move(tap, samples, deadline) => {
+      one.move(tap, samples, deadline * 1ms)
+      other.move(tap, samples, deadline * 1ms)
+    }
+    :play(block) => expect play(edit one, block) == play(edit other, block)
+  }
+
+  for tap in 0..tap_count {
+    expect one.motion(tap) == other.motion(tap) and one.delay(tap) == other.delay(tap)
+  }
+}
+
+test "the same level, or a turn there and back, changes nothing" (rig: Rig, seed: u32) {
+  by_way_of = i32(each(quiet_level, 0, Int(i32.max_value())))
+  var untouched = rig.line(), turned = rig.line()
+  for step in any_show(seed) {
+    turned.set_quiet_level(by_way_of)
+    turned.set_quiet_level(quiet_level)
+    step_alike(edit untouched, edit turned, step)
+  }
+}
+
+test "a level that's set before the first block is as good as the setting" (rig: Rig, seed: u32) {
+  first = Settings { ..rig.settings(), quiet_level: each(0, i32.max_value()) }
+  var made = rig.line(), set = DelayLine(List.filled(tap_count, 20.0), first)
+  set.set_quiet_level(quiet_level)
+  for step in any_show(seed) { step_alike(edit made, edit set, step) }
+}

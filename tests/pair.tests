@@ -80,6 +80,19 @@ pub fn Pair.forget_readings(edit self) {
   @expect_same_delays()
 }
 
+// The plain taps look at the mix afresh in each frame, so they need only the new number.
+pub fn Pair.set_quiet_level(edit self, level: i32) {
+  if level < 0 {
+    expect @line.set_quiet_level(level) fails :bad_setting(:quiet_level)
+  } else {
+    @line.set_quiet_level(level)
+    @rules.quiet_level = level
+  }
+
+  expect @line.quiet_level() == @rules.quiet_level
+  @expect_same_delays()
+}
+
 pub fn Pair.play(edit self, block: [i32]) {
   channels = helpers.play(edit @line, block)
   for frame, sample in block {
