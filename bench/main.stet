@@ -1,5 +1,6 @@
 // Times 64 towers at 96 kHz in blocks of 128 frames, with every tap doing the same kind of work.
-// Then it times `follow` for as many towers, with the largest memory.
+// Then it times `follow` for as many towers, with the largest memory, and `set_quiet_level` on the
+// default settings.
 import random
 import towerdelay { DelayLine, Reading, Settings, Tower }
 
@@ -58,6 +59,30 @@ fn time_follow() -> List<Duration> {
   times[memory..].sorted()
 }
 
+// The time for each call, shortest first. About half of the samples are quiet, at random, which is
+// the hardest sound to count. A block is played between calls, as it would be in a show.
+fn time_set_level() -> List<Duration> {
+  var line = DelayLine(List.filled_by(tap_count, tap => F64(1500 * (tap + 1))))
+  var rng = random.new(1), times = List<Duration>()
+  var mix = [i32(0); block_frames], out = List.filled(tap_count * block_frames, i32(0))
+  warm_up = 1000  // These blocks fill the ring.
+  for call in 0..warm_up + 10_000 {
+    for edit sample in mix { sample = i32.wrap(rng.next()) }
+    line.process(mix, edit out)
+
+    start = Clock.monotonic()
+    line.set_quiet_level(i32.max_value() / 2 + i32(call % 2))
+    times.push(Clock.monotonic() - start)
+  }
+
+  times[warm_up..].sorted()
+}
+
+fn report(call: Str, times: [Duration]) {
+  (usual, slow) = (times[times.size / 2], times[times.size * 99 / 100])
+  Console.print("{call}: {usual.micros()} us a call, and 99% within {slow.micros()} us")
+}
+
 fn main() {
   for work in Work.all {
     taken = time(work).float_seconds()
@@ -66,7 +91,6 @@ fn main() {
     Console.print("{work.title.pad_end(24)} {nanoseconds} ns a sample, {load}% of one core")
   }
 
-  times = time_follow()
-  (usual, slow) = (times[times.size / 2], times[times.size * 99 / 100])
-  Console.print("follow: {usual.micros()} us a call, and 99% within {slow.micros()} us")
+  report("follow", time_follow())
+  report("set_quiet_level", time_set_level())
 }
