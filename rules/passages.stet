@@ -18,9 +18,17 @@ pub spec fn quiet_run(mix: [i32], frame: Int, level: Int) -> Int {
   min(quiet_run(mix, frame - 1, level) + 1, longest_run)
 }
 
-// `runs` has the run of each frame up to `last`.
+// `run` is the run of this frame, so far as the `seen` frames that end with it can tell.
+pub spec fn counts_run(run: Int, mix: [i32], frame: Int, level: Int, seen: Int) -> Bool {
+  min(run, seen) == min(quiet_run(mix, frame, level), seen)
+}
+
+// `runs` has the run of each frame up to `last`, which is right for any passage that begins within
+// those frames.
 pub spec fn holds_runs(runs: [i32], mix: [i32], last: Int, level: Int) -> Bool {
-  every i in 0..runs.size { runs[i] == quiet_run(mix, last + 1 - runs.size + i, level) }
+  every i in 0..runs.size {
+    counts_run(runs[i], mix, last + 1 - runs.size + i, level, i + 1)
+  }
 }
 
 // One number is enough to judge a passage of any length.
