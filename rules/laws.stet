@@ -82,3 +82,82 @@ fn play_whole_and_cut(
     }
   )
 }
+
+// The two lines have the same settings, mix, taps and readings. They may have come to their quiet
+// level in different ways.
+spec fn are_alike(one: DelayLine, other: DelayLine) -> Bool {
+  one.settings == other.settings
+    and one.show == other.show
+    and one.taps == other.taps
+    and identical(one.memory.recent(), other.memory.recent())
+}
+
+// A level that's set before the first block is as good as the setting.
+fn make_and_set_level(delays: [F64], settings: Settings, level: i32) -> ProofOnly<Bool>
+    fails Problem {
+  claim if succeeds { result }
+
+  made = DelayLine(delays, Settings { ..settings, quiet_level: level })
+  var set = DelayLine(delays, settings)
+  set.set_quiet_level(level)
+  proof_only(are_alike(made, set))
+}
+
+// Lines that are alike play the same to the bit, and stay alike.
+fn play_alike(
+  edit one: DelayLine,
+  edit other: DelayLine,
+  mix: [i32],
+  edit first: [i32],
+  edit second: [i32],
+) {
+  proved require are_alike(one, other)
+  require first.size == second.size == one.tap_count() * mix.size
+  claim are_alike(one, other)
+  claim every tap in 0..one.taps.size {
+    channel(first, tap, mix.size) == channel(second, tap, mix.size)
+  }
+
+  one.process(mix, edit first)
+  other.process(mix, edit second)
+}
+
+type Call =
+  | move(tap: Size, samples: F64)
+  | align(celsius: F64)
+  | follow(Reading)
+  | forget_readings
+  | set_quiet_level(i32)
+
+// Any other call is accepted by both of them or by neither, and leaves them alike.
+fn call_alike(
+  edit one: DelayLine,
+  edit other: DelayLine,
+  call: Call,
+  towers: [Tower],
+  deadline: Duration,
+) -> Bool {
+  proved require are_alike(one, other)
+  require towers.size == one.tap_count() and if call is :move(tap, _) { tap < towers.size }
+  claim result and are_alike(one, other)
+
+  is_accepted(edit one, call, towers, deadline) == is_accepted(edit other, call, towers, deadline)
+}
+
+fn is_accepted(edit line: DelayLine, call: Call, towers: [Tower], deadline: Duration) -> Bool {
+  require towers.size == line.tap_count() and if call is :move(tap, _) { tap < towers.size }
+
+  {
+    match call {
+      :move(tap, samples) => line.move(tap, samples, deadline)
+      :align(celsius) => line.align(towers, celsius, deadline)
+      :follow(reading) => line.follow(towers, reading, deadline)
+      :forget_readings => line.forget_readings()
+      :set_quiet_level(level) => line.set_quiet_level(level)
+    }
+  } catch _ {
+    return false
+  }
+
+  true
+}

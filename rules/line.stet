@@ -147,7 +147,10 @@ spec fn is_exact(before: Tap, after: Tap, played: [i32], sound: [i32]) -> Bool {
 
 spec fn are_placed(placed: [Tap], delays: [F64]) -> Bool {
   placed.size == delays.size and every index, tap in placed {
-    tap.delay == from_samples(delays[index]) and tap.target == tap.delay and tap.fade is none
+    tap.delay == from_samples(delays[index])
+      and tap.target == tap.delay
+      and tap.fade is none
+      and tap.due_in == 0
   }
 }
 
