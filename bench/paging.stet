@@ -19,6 +19,7 @@ fn faults_in_a_show(longest_delay: Duration) -> Int {
   var line = DelayLine.for_towers(towers, celsius: 32.0, settings)
   var mix = [i32.max_value(); block_frames], out = List.filled(towers.size * block_frames, i32(1))
   before = page_faults()
+  line.set_quiet_level(0)
   line.align(towers, celsius: 22.0, deadline: 1s)
   for _ in 0..settings.memory { line.follow(towers, Reading { celsius: 22.0 }, deadline: 1s) }
   for _ in 0..(longest_delay + 1s).seconds() * settings.sample_rate / block_frames {

@@ -8,7 +8,7 @@ fn noise_at(frame: Int) -> i32 {
   if frame < 0 { 0 } else { i32.wrap((u64(frame) *% 0x9e37_79b9_7f4a_7c15) >> 32) }
 }
 
-// The ring and the crossfade are both 2^24 samples long, which is 256 s at this rate.
+// The longest delay and the crossfade are both 2^24 samples long, which is 256 s at this rate.
 fn longest_ring() {
   longest = 1 << 24
   settings = Settings { sample_rate: 65_536, longest_delay: 256s, crossfade: 256s }
@@ -25,6 +25,23 @@ fn longest_ring() {
     has_arrived = out[..block_frames] == out[block_frames..]
     if has_arrived != (start > longest) { panic("the longest crossfade ended at the wrong time") }
   }
+}
+
+// The longest jump and the longest crossfade need the longest passage, and a new level has to find
+// the one loud sample that's just inside it.
+fn longest_passage() {
+  longest = 1 << 24
+  settings = Settings { sample_rate: 65_536, longest_delay: 256s, crossfade: 256s, quiet_level: 0 }
+  var line = DelayLine([1.0], settings)
+  var murmur = [i32(100); block_frames], out = [i32(0); block_frames]
+  line.process([101], edit out[..1])
+  for _ in 0..2 * longest / block_frames { line.process(murmur, edit out) }
+  line.move(0, F64(longest))
+  line.set_quiet_level(100)
+  line.process(murmur[..1], edit out[..1])
+  if line.motion(0) != :waiting { panic("a new level has missed the oldest loud sample") }
+  line.process(murmur[..1], edit out[..1])
+  if line.delay(0) != F64(longest) { panic("a new level has missed the longest passage") }
 }
 
 // The band never pauses, so each large correction has to be made at its deadline.
@@ -64,6 +81,7 @@ fn largest_memory() {
 
 fn main() {
   longest_ring()
+  longest_passage()
   sixty_four_towers()
   largest_memory()
 }
