@@ -43,7 +43,7 @@ fn main() {
 }
 ```
 
-Samples are `i32`s that use the whole range, so shift 24-bit audio left by 8. A line has one owner, so call `follow` and `align` on the audio thread, between blocks.
+Samples are `i32`s that use the whole range, so shift 24-bit audio left by 8. A line has one owner, so call `follow`, `align` and `set_quiet_level` on the audio thread, between blocks.
 
 **Give a live sensor's readings to `follow`, and not to `align`.** `align` believes any temperature from -90 °C to 60 °C, however sudden, and a small correction ends a wait. So one stray reading can move a tower, or cancel its deadline. A failed sensor's 0 is believed too, and on a 30 °C night that makes a 200 m tower 31 ms late.
 
@@ -66,6 +66,11 @@ A reading is refused, and isn't remembered, if:
 - After a real jump of more than 10 °C, every reading is refused until the operator empties the memory with `forget_readings`. So are a mended sensor's, if it was that far out from the start.
 - A real change is followed only once it has most of the memory, which by default takes 31 readings.
 
+## Changing the quiet level
+A crowd can keep the gaps between songs over `quiet_level`, so that large corrections wait for their deadlines. `set_quiet_level` raises or lowers it between two blocks. From the next frame, every tap judges its passage by the new level, including the sound that's already on its way to the tower. Targets, deadlines, glides and remembered readings are left alone, and so is a crossfade that has begun.
+
+So a level that's over the music, even for one block as a knob goes past, lets every waiting tap begin its crossfade. Turning it back doesn't stop them.
+
 ## Calls
 | Call | What it does |
 |-|-|
@@ -76,6 +81,8 @@ A reading is refused, and isn't remembered, if:
 | `forget_readings()` | Empties the memory of readings, and moves nothing. |
 | `align(towers, celsius, deadline)` | Starts moving every tap to its tower's delay in dry, still air at this temperature. It needs a tower for each tap. |
 | `move(tap, samples, deadline)` | Starts moving one tap. Here and in `follow` and `align`, the deadline is 30 s if it's left out. |
+| `set_quiet_level(level)` | Sets the quiet level, from the next frame until it's set again. A negative one is refused, as the setting would be. |
+| `quiet_level()` | The quiet level that the line has now. |
 | `delay(tap)`, `target(tap)` | Where a tap is and where it's going, in samples. |
 | `motion(tap)` | `:steady`, `:gliding`, `:waiting` or `:crossfading`. |
 
@@ -87,8 +94,8 @@ A bad setting, tower, reading or delay fails with a `Problem`. A tap that doesn'
 | `longest_delay` | 2 s | A delay can be from one sample up to this. It takes 16 bytes a sample, and can be up to 2^24 samples. |
 | `glide_ppm` | 250 | The fastest glide, in samples for each million frames, from 1 to 999,999. 250 takes 4 s for each millisecond, and bends the pitch by under half a cent. |
 | `largest_glide` | 2 ms | A correction of more than this is large. |
-| `crossfade` | 50 ms | How long a full crossfade takes, from one sample to 2^24. |
-| `quiet_level` | -40 dBFS | The largest sample that counts as quiet. |
+| `crossfade` | 50 ms | How long a full crossfade takes, from one sample to 2^24. This takes 16 bytes a sample too. |
+| `quiet_level` | -40 dBFS | The largest sample that counts as quiet, from 0 to 2,147,483,647. The default is 21,474,836. |
 | `memory` | 61 | How many readings `follow` remembers. It has to be odd, from 1 to 255. |
 | `tolerance` | 0.5 ms | How far `follow` lets a target be from its middle delay. It can be 0, and isn't rounded to frames. |
 
@@ -108,6 +115,8 @@ bench/main.stet times 64 towers at 96 kHz, in blocks of 128 frames. On one core 
 
 With 64 towers and 255 readings, a call of `follow` takes about 0.35 ms, and 99% take under 0.45 ms. That's a quarter to a third of one such block, so leave room for it, and pass at most one reading between two blocks.
 
+On the default settings, `set_quiet_level` takes about 0.16 ms, and 99% of calls take under 0.4 ms. A block of 128 frames lasts 2.7 ms there. If a knob sends several levels between two blocks, pass just the last. The level that the line already has costs next to nothing. A new one goes over every sample of `longest_delay` and `crossfade`, however many towers there are. So it takes twice as long at 96 kHz, and 0.1 s if both are at their limits, which is too long for a live block.
+
 ## What's proved
 These hold for every sample rate, setting, number of towers and size of block. They're stated from the caller's own settings and deadlines, and of the whole mix since the line was made.
 
@@ -115,16 +124,17 @@ These hold for every sample rate, setting, number of towers and size of block. T
 - **No stale sound.** Every sample that a tap plays is made from the mix at that tap's delay, or from the silence before the mix. None comes from sound that's overwritten or still to come.
 - **Glides.** A correction of up to `largest_glide` moves toward its target and never past it, and begins no crossfade. Once any earlier crossfade has ended, it goes at `glide_ppm`, rounded down to 2^-28 of a sample in each frame, and never faster.
 - **Deadlines.** A larger correction never glides. Its crossfade begins at the first quiet passage or at the stated deadline, whichever is sooner, or else as an earlier crossfade ends. A passage has to be as long as a full crossfade and the jump together, plus three samples. A new large correction can't put the deadline off, but a small one cancels it.
-- **Quiet.** A crossfade that begins before its deadline plays, skips and repeats no sample of the mix over `quiet_level`, however near the tower is, and whatever the band does next.
-- **Lengths.** A crossfade lasts for `crossfade`, or if it begins before its deadline, for the whole samples in its shorter delay if that's less. Once it has begun, no `move`, `align` or `follow` changes its length or its two delays.
+- **Quiet.** A crossfade that begins before its deadline plays, skips and repeats no sample of the mix over the quiet level that the line had as it began, however near the tower is, and whatever the band does next.
+- **A new level.** `set_quiet_level` changes the level that `quiet_level()` gives and the taps judge by, and no other setting, tap or reading. From the next frame, the rules above hold for the new level, even of sound that arrived before the call. Setting the level that a line already has changes nothing at all. A new line whose level is set plays and does just what one made with that level would, whatever calls follow.
+- **Lengths.** A crossfade lasts for `crossfade`, or if it begins before its deadline, for the whole samples in its shorter delay if that's less. Once it has begun, no `move`, `align`, `follow` or `set_quiet_level` changes its length or its two delays.
 - **The sound.** Between samples, a tap is within 49 of the exact Catmull-Rom curve, clipped at full scale. A crossfade of any length is within 9 of the straight line between its two sides. The last bit of a 24-bit sample is 256.
 - **Blocks.** Cutting a block in two changes no bit of the output, and no tap's motion.
 - **Towers.** `for_towers` and `align` give each tap its own tower's distance divided by the speed of sound, plus its offset. That speed is 331.3 m/s at 0 °C, and goes as the root of the absolute temperature. `align` gives each tap the stated deadline, as `move` does, and `move` leaves the other taps alone.
 - **The memory.** It holds just the latest readings that `follow` accepted since the line was made or `forget_readings` was called. No other call changes it. `forget_readings` moves nothing, and nor does `follow` until the memory is full.
 - **Following.** Once an accepted reading leaves the memory full, every tap's target is a whole sample, within `tolerance` of its middle delay, or half a sample if that's more. A tap whose target was already a whole sample within `tolerance` is left just as it was. Any other gets an ordinary move to the nearest whole sample, with the stated deadline.
 - **Strays.** While most of a full memory is good readings, `follow` sends no tower more than half a sample outside the delays that the good ones give, whatever the rest say.
-- **Refusals.** Making a line, `move` and `align` succeed just when the settings, temperature, distances and delays are in range. `follow` is refused in just the three cases above. A `move`, an `align` or a `follow` that's refused changes nothing.
-- **Real time.** `process`, `move`, `align`, `follow` and `forget_readings` never allocate or free heap memory. `process` and `follow` always end, and nothing panics except on the caller's bugs above.
+- **Refusals.** Making a line, `move` and `align` succeed just when the settings, temperature, distances and delays are in range. `follow` is refused in just the three cases above. `set_quiet_level` is refused just when the level is negative, and names that setting. Any of these calls that's refused changes nothing.
+- **Real time.** `process`, `move`, `align`, `follow`, `forget_readings`, `set_quiet_level` and `quiet_level` never allocate or free heap memory. `process`, `follow` and `set_quiet_level` always end, and nothing panics except on the caller's bugs above.
 
 Where the proofs stop:
 - A tower's delay is its formula in floating point. Converting a delay to or from fixed point is proved to within 2e-8 of a sample, so what happens closer than that to a limit is only tested. So is that a whole number converts exactly, though the test tries them all.
@@ -138,13 +148,13 @@ That a tap exists, and that `out` and `towers` are the right size.
 
 ## What's only tested
 - The defaults in the tables above.
-- Which `Problem` a refusal gives, and its message.
+- Which `Problem` a refusal gives, except for `set_quiet_level`, and its message.
 - That the speed of sound matches the published table for dry air.
 - The effect of humidity and wind on that speed.
 - That while the memory is filling, the median of an even number of delays is halfway between the middle two. It's proved to be somewhere between them.
 - The losses at 10 and 15 kHz.
 - That a new line already has all its pages of memory. bench/paging.stet checks that on Linux, and is run by hand. The package doesn't lock them, so the system may still swap them out.
 
-As a check on the rules themselves, random shows are compared with a plain floating-point model, to a quarter of a 24-bit sample's last bit. They run at 1 to 192 kHz, with `move` and `align`, and one evening runs on the default settings. Others run `follow` beside a plain memory, in drawn weather with strays. One script runs the longest ring, 64 towers and the largest memory, and another proves and runs the example above.
+As a check on the rules themselves, random shows are compared with a plain floating-point model, to a quarter of a 24-bit sample's last bit. They run at 1 to 192 kHz, with `move` and `align`, and one evening runs on the default settings. Others turn the quiet level as they go, or run `follow` beside a plain memory, in drawn weather with strays. One script runs the longest ring, a new level on it, 64 towers and the largest memory, and another proves and runs the example above.
 
 The speeds aren't checked by any test. It hasn't been run on a real sound system, and nobody has listened to it.
