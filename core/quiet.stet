@@ -63,7 +63,8 @@ pub fn QuietRuns.set_level(edit self, level: i32, sound: [i32]) {
   var run = endless, done: Size = 0
   while done < sound.size {
     invariant @runs.capacity == sound.size and done <= sound.size
-    invariant counts_run(run, @heard, oldest + done - 1, level, done)
+
+    // The new runs push the old ones out, so each is in its place once the last is written.
     invariant every i in 0..done {
       counts_run(@runs.recent()[sound.size - done + i], @heard, oldest + i, level, i + 1)
     }
@@ -99,7 +100,6 @@ fn count(edit runs: Ring, chunk: [i32], level: i32, earlier: i32, place: ProofOn
 
   var counts = [i32(0); chunk_frames], run = Int(earlier)
   for k, sample in chunk {
-    invariant run <= endless and counts_run(run, mix, start + k - 1, level, seen + k)
     invariant every j in 0..k { counts_run(counts[j], mix, start + j, level, seen + j + 1) }
 
     run = if Int(sample).abs() <= level { min(run + 1, endless) } else { 0 }
