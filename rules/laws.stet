@@ -65,6 +65,11 @@ fn play_whole_and_cut(
     later_sound_is_unread(before.state(), line.scene(mix[..cut]), mix[cut..], cut)
     prove joined[..cut] == channel(first, tap, cut)
       and joined[cut..] == channel(second, tap, mix.size - cut)
+
+    // Each half performs its part of the whole block's scene.
+    prove before.state().performs(line.scene(mix), joined[..cut], middle.taps[tap].state())
+    prove middle.taps[tap].state()
+      .performs(line.scene(mix).later(cut), joined[cut..], halves.taps[tap].state())
     parts_join(
       before.state(),
       line.scene(mix),
