@@ -118,27 +118,28 @@ With 64 towers and 255 readings, a call of `follow` takes about 0.35 ms, and 99%
 On the default settings, `set_quiet_level` takes about 0.16 ms, and 99% of calls take under 0.4 ms. A block of 128 frames lasts 2.7 ms there. If a knob sends several levels between two blocks, pass just the last. The level that the line already has costs next to nothing. A new one goes over every sample of `longest_delay` and `crossfade`, however many towers there are. So it takes twice as long at 96 kHz, and 0.1 s if both are at their limits, which is too long for a live block.
 
 ## What's proved
-These hold for every sample rate, setting, number of towers and size of block. They're stated from the caller's own settings and deadlines, and of the whole mix since the line was made.
+These hold for every sample rate, setting, number of towers and size of block, however long the show runs.
 
 - **Exact taps.** A steady tap at a whole-sample delay plays the mix bit for bit, whatever the other taps do. `follow` puts towers on whole samples, but `for_towers` and `align` nearly always leave them between two.
 - **No stale sound.** Every sample that a tap plays is made from the mix at that tap's delay, or from the silence before the mix. None comes from sound that's overwritten or still to come.
 - **Glides.** A correction of up to `largest_glide` moves toward its target and never past it, and begins no crossfade. Once any earlier crossfade has ended, it goes at `glide_ppm`, rounded down to 2^-28 of a sample in each frame, and never faster.
-- **Deadlines.** A larger correction never glides. Its crossfade begins at the first quiet passage or at the stated deadline, whichever is sooner, or else as an earlier crossfade ends. A passage has to be as long as a full crossfade and the jump together, plus three samples. A new large correction can't put the deadline off, but a small one cancels it.
-- **Quiet.** A crossfade that begins before its deadline plays, skips and repeats no sample of the mix over the quiet level that the line had as it began, however near the tower is, and whatever the band does next.
-- **A new level.** `set_quiet_level` changes the level that `quiet_level()` gives and the taps judge by, and no other setting, tap or reading. From the next frame, the rules above hold for the new level, even of sound that arrived before the call. Setting the level that a line already has changes nothing at all. A new line whose level is set plays and does just what one made with that level would, whatever calls follow.
-- **Lengths.** A crossfade lasts for `crossfade`, or if it begins before its deadline, for the whole samples in its shorter delay if that's less. Once it has begun, no `move`, `align`, `follow` or `set_quiet_level` changes its length or its two delays.
-- **The sound.** Between samples, a tap is within 49 of the exact Catmull-Rom curve, clipped at full scale. A crossfade of any length is within 9 of the straight line between its two sides. The last bit of a 24-bit sample is 256.
+- **Deadlines.** A larger correction never glides. Its crossfade begins at the first quiet passage that reaches the tower, or at the stated deadline if that's sooner. An earlier crossfade has to end first. A passage has to be as long as a full crossfade and the jump together, plus three samples. A new large correction can't put the deadline off, but a small one cancels it.
+- **Quiet.** A crossfade that begins before its deadline never plays, skips or repeats a loud sample of the mix, however near the tower is, and whatever the band does next. Loud means over the quiet level at the moment that the crossfade began.
+- **A new level.** `set_quiet_level` changes the level that `quiet_level()` gives and the taps judge by, and no other setting, tap or reading. From the next frame, the rules above hold for the new level, even of sound that arrived before the call. Setting the level that a line already has changes nothing at all. Setting it before the first block is the same as making the line with that level.
+- **Lengths.** A crossfade lasts as long as the `crossfade` setting says. But one that begins before its deadline is cut to the shorter of its two delays, in whole samples, if that's less. Once it has begun, no `move`, `align`, `follow` or `set_quiet_level` changes its length or its two delays.
+- **The sound.** Rounding errors are under a quarter of a 24-bit sample's last bit, which is 256 in an `i32`. Between samples, a tap is within 49 of the exact four-point cubic (Catmull-Rom), clipped at full scale. A crossfade of any length is within 9 of a straight fade between its two sides.
 - **Blocks.** Cutting a block in two changes no bit of the output, and no tap's motion.
-- **Towers.** `for_towers` and `align` give each tap its own tower's distance divided by the speed of sound, plus its offset. That speed is 331.3 m/s at 0 °C, and goes as the root of the absolute temperature. `align` gives each tap the stated deadline, as `move` does, and `move` leaves the other taps alone.
+- **Towers.** `for_towers` and `align` give each tap its own tower's distance divided by the speed of sound in dry, still air, plus its offset. That speed is 331.3 m/s at 0 °C, and goes as the square root of the absolute temperature. `align` gives each tap the stated deadline, as `move` does, and `move` leaves the other taps alone.
 - **The memory.** It holds just the latest readings that `follow` accepted since the line was made or `forget_readings` was called. No other call changes it. `forget_readings` moves nothing, and nor does `follow` until the memory is full.
-- **Following.** Once an accepted reading leaves the memory full, every tap's target is a whole sample, within `tolerance` of its middle delay, or half a sample if that's more. A tap whose target was already a whole sample within `tolerance` is left just as it was. Any other gets an ordinary move to the nearest whole sample, with the stated deadline.
+- **Following.** Once an accepted reading leaves the memory full, every tap's target is a whole sample, within `tolerance` of its middle delay, or half a sample if that's more. A tap whose target was already a whole sample within `tolerance` is left just as it was. Any other is sent to the nearest whole sample as by `move`, so it still has to glide or crossfade there.
 - **Strays.** While most of a full memory is good readings, `follow` sends no tower more than half a sample outside the delays that the good ones give, whatever the rest say.
-- **Refusals.** Making a line, `move` and `align` succeed just when the settings, temperature, distances and delays are in range. `follow` is refused in just the three cases above. `set_quiet_level` is refused just when the level is negative, and names that setting. Any of these calls that's refused changes nothing.
+- **Refusals.** Making a line, `move` and `align` succeed just when the settings, temperature, distances and delays are in range. `follow` is refused in just the three cases under "Following a weather station". `set_quiet_level` is refused just when the level is negative, and names that setting. Any of these calls that's refused changes nothing.
 - **Real time.** `process`, `move`, `align`, `follow`, `forget_readings`, `set_quiet_level` and `quiet_level` never allocate or free heap memory. `process`, `follow` and `set_quiet_level` always end, and nothing panics except on the caller's bugs above.
 
 Where the proofs stop:
 - A tower's delay is its formula in floating point. Converting a delay to or from fixed point is proved to within 2e-8 of a sample, so what happens closer than that to a limit is only tested. So is that a whole number converts exactly, though the test tries them all.
-- The rules for `follow` are proved from the speed of sound that the code works out for each reading and bearing. That this speed is the formula above is only tested. Each reading's delay and the tolerance are converted to fixed point, as other delays are, and temperatures are compared to a billionth of a degree.
+- The rules for `follow` take the code's word for the speed of sound in each reading's air. That it matches the formula for humidity and wind is only tested. Temperatures are compared to a billionth of a degree.
+- `follow` converts each reading's delay, and the tolerance, to fixed point. That's proved from 0 to a billion samples, and only tested outside that. So it isn't proved that `follow` refuses a longer delay, or a negative one, such as a near tower with a negative `offset` can have.
 - Quiet is judged on the samples of the mix. The curve between quiet samples can peak a quarter higher than `quiet_level`, in a crossfade or out of one.
 - The compiler checks allocation in this package's native build. To check it in your own program, claim it as the example does. A JavaScript build isn't checked, and its inner loops use BigInts, so expect it to allocate.
 - The rules for each frame are in rules/motion.stet and rules/sound.stet, and `process` is proved to follow them. Whether they're the right rules for a show is for a listener to judge.
