@@ -1,0 +1,51 @@
+// What `follow` does when a tower's delay is out of range.
+import towerdelay { DelayLine, Reading, Tower }
+import ./helpers { read_out, targets }
+
+// Follows a reading of dry, still air, which has to report this tap.
+fn expect_report(edit line: DelayLine, towers: [Tower], celsius: F64, tap: Size) {
+  expect line.follow(towers, Reading { celsius }) fails :delay_out_of_range(tap)
+}
+
+test "a moved tower follows once most of the readings put it in range" {
+  var towers = [Tower { meters: 200.0 }, Tower { meters: 600.0 }]
+  var line = DelayLine.for_towers(towers, celsius: 20.0)
+  read_out(edit line, towers, List.filled(61, 20.0))
+  expect targets(line) == [27_971.0, 83_913.0]
+
+  towers[1].meters = 690.0
+  for _ in 0..30 {
+    expect_report(edit line, towers, 28.0, tap: 1)
+    expect targets(line) == [27_971.0, 83_913.0]
+  }
+
+  read_out(edit line, towers, [28.0])
+  expect targets(line) == [27_597.0, 95_209.0]
+}
+
+test "a near tower keeps in time while a far one needs too long a delay" {
+  towers = [Tower { meters: 200.0 }, Tower { meters: 690.0 }]
+  var line = DelayLine.for_towers(towers, celsius: 30.0)
+  read_out(edit line, towers, List.filled(61, 30.0))
+  expect targets(line) == [27_506.0, 94_894.0]
+
+  read_out(edit line, towers, List.filled(30, 21.0))
+  for celsius in List.filled(31, 21.0) + List.filled(30, 30.0) {
+    expect_report(edit line, towers, celsius, tap: 1)
+    expect targets(line) == [27_923.0, 94_894.0]
+  }
+
+  read_out(edit line, towers, [30.0])
+  expect targets(line) == [27_506.0, 94_894.0]
+}
+
+test "a far tower keeps in time while a near one needs too short a delay" {
+  towers = [Tower { meters: 3.5, offset: -10ms }, Tower { meters: 200.0 }]
+  var line = DelayLine.for_towers(towers, celsius: 26.0)
+  read_out(edit line, towers, List.filled(61, 26.0))
+  expect targets(line) == [5.0, 27_689.0]
+
+  read_out(edit line, towers, List.filled(30, 35.0))
+  expect_report(edit line, towers, 35.0, tap: 0)
+  expect targets(line) == [5.0, 27_282.0]
+}
