@@ -88,6 +88,32 @@ fn play_whole_and_cut(
   )
 }
 
+// A tower follows a reading in the same way on two lines, and they remember the same readings,
+// whatever other towers each has and whatever delays those need.
+fn follow_in_any_company(
+  edit one: DelayLine,
+  edit other: DelayLine,
+  towers: [Tower],
+  other_towers: [Tower],
+  tap: Size,
+  other_tap: Size,
+  reading: Reading,
+  deadline: Duration,
+) {
+  require tap < towers.size == one.tap_count()
+  require other_tap < other_towers.size == other.tap_count()
+  proved require one.settings == other.settings and identical(towers[tap], other_towers[other_tap])
+  proved require every tower in towers { tower.is_valid() }
+  proved require every tower in other_towers { tower.is_valid() }
+  proved require identical(one.memory.recent(), other.memory.recent())
+  proved require one.taps[tap].state() == other.taps[other_tap].state()
+  claim identical(one.memory.recent(), other.memory.recent())
+  claim one.taps[tap].state() == other.taps[other_tap].state()
+
+  one.follow(towers, reading, deadline) catch _ {}
+  other.follow(other_towers, reading, deadline) catch _ {}
+}
+
 // The two lines have the same settings, mix, taps and readings. They may have come to their quiet
 // level in different ways.
 spec fn are_alike(one: DelayLine, other: DelayLine) -> Bool {

@@ -1,7 +1,7 @@
 // Drawn weather, with strays and failed sensors.
 import random { Rng }
 import towerdelay { DelayLine, Reading, Settings, Tower }
-import ./helpers { noise, silence, targets }
+import ./helpers { noise, play, silence, targets }
 import ./pair { Pair, plain_reading, plain_tower }
 import ./plain { seconds_late }
 
@@ -65,6 +65,44 @@ test "a line that follows the weather does what the plain memory and taps do" (s
       7..=10 => pair.play(noise(rng.below(100)))
       11..=14 => pair.follow(towers, wild_reading(edit rng, celsius), deadline)
       else => pair.follow(towers, mild_reading(edit rng, celsius), deadline)
+    }
+  }
+}
+
+test "each tower does what it would on a line of its own, whatever the others need" (seed: u32) {
+  var rng = random.new(seed)
+  settings = Settings {
+    longest_delay: 30ms,
+    largest_glide: 100us,
+    crossfade: 2ms,
+    memory: 1 + 2 * rng.below(3),
+    tolerance: 50us,
+  }
+
+  // Some of these need too long a delay, and some too short a one, in some weather or in all.
+  distances = [0.0, 0.1, 5.0, 9.5, 10.0, 10.5, 1e300, F64.infinity()]
+  var towers = List.filled_by(3, _ => any_tower(edit rng, 10.0))
+  var line = DelayLine(List.filled(towers.size, 100.5), settings)
+  var alone = List.filled(towers.size, DelayLine([100.5], settings))
+  for _ in 0..40 {
+    towers[rng.below(towers.size)] = Tower {
+      ..any_tower(edit rng, 0.0),
+      meters: distances[rng.below(distances.size)],
+    }
+
+    reading = if rng.chance(0.25) {
+      wild_reading(edit rng, 25.0)
+    } else {
+      mild_reading(edit rng, 25.0)
+    }
+
+    (deadline, mix) = (rng.below(5000) * 1us, noise(rng.below(100)))
+    line.follow(towers, reading, deadline) catch _ {}
+    played = play(edit line, mix)
+    for tap, tower in towers {
+      alone[tap].follow([tower], reading, deadline) catch _ {}
+      expect line.target(tap) == alone[tap].target(0)
+      expect play(edit alone[tap], mix) == [played[tap]]
     }
   }
 }
