@@ -8,12 +8,15 @@ None.
 2. No tower plays sound that has been overwritten, or that hasn't been written yet.
 3. A small correction never moves a tower faster than the glide limit, or past its target.
 4. A large correction waits for a quiet passage or for its deadline, and never waits longer.
-5. Each tower's delay is the time that sound takes to reach it through tonight's air. Once a reading that `follow` accepts leaves the memory full, every tap's target is a whole sample, within the tolerance of its middle delay, or half a sample if that's more.
+5. Each tower's delay is the time that sound takes to reach it through tonight's air. Once a reading that `follow` accepts leaves the memory full, every tap's target is a whole sample, within the tolerance of its middle delay, or half a sample if that's more. Only a tower whose rounded middle delay is out of range is excused.
 6. Once the line is made, nothing allocates, however many towers there are. That includes `follow`, `forget_readings`, `set_quiet_level` and `quiet_level`.
 7. A crossfade that begins before its deadline plays, skips and repeats no sound over the quiet level that the line had as it began, however near the tower is, and whatever the band does next.
 8. While most of a full memory is good readings, no stray, however wild, sends a tower more than half a sample outside the delays that the good ones give.
 9. Setting the quiet level that a line already has changes nothing that it plays or does.
 10. A line whose quiet level is set before its first block behaves just as one that was made with that level.
+11. In `follow`, a tower whose delay is out of range never changes what another tower does, or which readings are remembered.
+12. No reading given to `follow` changes a tap whose rounded middle delay is out of range.
+13. A reading that `follow` refuses for any other reason changes nothing.
 
 ## Other rules
 - The glide limit is both a speed and a size. `glide_ppm` limits how fast a tap glides, and `largest_glide` divides small corrections from large ones.
@@ -34,8 +37,8 @@ None.
 - If the air cools until one tower needs more than `longest_delay`, `align` is refused, and no tower follows it.
 - `follow` reports the first fault that it finds, in this order: the reading's values, each tower's distance and bearing, a failed sensor, and each tower's delay. An infinite distance is a delay that's out of range, as it is for `align`.
 - The check for a failed sensor compares temperatures to a billionth of a degree, so 15.1 and 25.1 are just 10 °C apart.
-- A middle delay that's out of range is refused while the memory is filling too. The median of an even number of delays is then halfway between the middle two.
-- One reading may give a delay that's out of range, so long as the middle delay isn't.
+- While the memory is filling, the median of an even number of delays is halfway between the middle two.
+- One reading may give a delay that's out of range, and that isn't reported so long as the middle delay isn't.
 - A tap that `follow` leaves alone doesn't take that call's deadline, even if it's sooner. With a tolerance under half a sample, a tap may be moved to the target that it already has, and then it does.
 - The memory counts readings, and not time. An old reading counts as much as a new one until it's pushed out.
 - A peak between two samples that would pass full scale is clipped.

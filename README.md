@@ -15,7 +15,8 @@ fn play_block(edit line: DelayLine, mix: [i32], edit out: [i32], reading: Readin
 
   line.process(mix, edit out)
 
-  // A bad reading changes nothing. Don't log it here, since that allocates and can block.
+  // After `:delay_out_of_range`, the other towers have still followed. Any other problem changes
+  // nothing. Don't log it here, since that allocates and can block.
   if reading is some(weather) {
     line.follow(towers, weather, deadline: 20s) catch problem { return problem }
   }
@@ -32,10 +33,10 @@ fn main() {
 
   // Nothing moves until the line has 61 readings.
   for _ in 0..61 {
-    refused = play_block(edit line, mix, edit out, reading)
+    reported = play_block(edit line, mix, edit out, reading)
 
     // A real program passes this to another thread to report.
-    if refused is some(problem) { Log.line("{problem}") }
+    if reported is some(problem) { Log.line("{problem}") }
   }
 
   (near, far) = (line.motion(0), line.motion(1))
@@ -56,10 +57,11 @@ Sound goes toward a tower at its dry speed × (1 + 0.16 v) − `wind_speed` × c
 
 The line remembers the latest readings that it accepted, and they move nothing until that memory is full. Each of them gives a tower a delay, by the tower as it's given in this call, and their median is its *middle delay*. A tap whose target is a whole sample within `tolerance` of that is left alone, and so is its deadline. Any other is moved to the nearest whole sample, halves up, as by `move`. So a tower comes to rest where it plays the mix exactly.
 
-A reading is refused, and isn't remembered, if:
+A reading is refused, isn't remembered, and changes nothing, if:
 - any of its values, or a tower's distance or bearing, is out of range or isn't a number.
 - the memory is full, and its temperature is more than 10 °C from the median of those remembered. That's `:failed_sensor`.
-- a tower's rounded middle delay, counting this reading, would be under one sample or over `longest_delay`. That's checked while the memory fills too.
+
+Any other reading is accepted, whatever delays it gives. If a tower's rounded middle delay, counting this reading, is under one sample or over `longest_delay`, its tap is left just as it was, with any glide, wait or deadline. It follows again from the first reading that brings it into range. Until then, and while the memory fills too, `follow` fails with `:delay_out_of_range` for the first such tap. **After this one report, the reading is remembered, and the other towers have followed.** So don't give that reading again. `align` is different, and moves no tap if any delay is out of range.
 
 **It has limits.**
 - A sensor that's wrong from the start, or by 10 °C or less, is believed once it has most of the memory. So is a wrong humidity or wind that's in range.
@@ -131,15 +133,16 @@ These hold for every sample rate, setting, number of towers and size of block, h
 - **Blocks.** Cutting a block in two changes no bit of the output, and no tap's motion.
 - **Towers.** `for_towers` and `align` give each tap its own tower's distance divided by the speed of sound in dry, still air, plus its offset. That speed is 331.3 m/s at 0 °C, and goes as the square root of the absolute temperature. `align` gives each tap the stated deadline, as `move` does, and `move` leaves the other taps alone.
 - **The memory.** It holds just the latest readings that `follow` accepted since the line was made or `forget_readings` was called. No other call changes it. `forget_readings` moves nothing, and nor does `follow` until the memory is full.
-- **Following.** Once an accepted reading leaves the memory full, every tap's target is a whole sample, within `tolerance` of its middle delay, or half a sample if that's more. A tap whose target was already a whole sample within `tolerance` is left just as it was. Any other is sent to the nearest whole sample as by `move`, so it still has to glide or crossfade there.
+- **Following.** Once an accepted reading leaves the memory full, every tap whose rounded middle delay is in range has a target that's a whole sample, within `tolerance` of its middle delay, or half a sample if that's more. A tap whose target was already a whole sample within `tolerance` is left just as it was. Any other is sent to the nearest whole sample as by `move`, so it still has to glide or crossfade there.
+- **A tower that's out of range.** `follow` never changes a tap whose rounded middle delay is out of range. Unless the reading is refused, it reports the first such tap, and if there's none it succeeds. So long as their distances and bearings aren't refused, the other towers make no difference to what `follow` does to a tap, or to which readings it remembers.
 - **Strays.** While most of a full memory is good readings, `follow` sends no tower more than half a sample outside the delays that the good ones give, whatever the rest say.
-- **Refusals.** Making a line, `move` and `align` succeed just when the settings, temperature, distances and delays are in range. `follow` is refused in just the three cases under "Following a weather station". `set_quiet_level` is refused just when the level is negative, and names that setting. Any of these calls that's refused changes nothing.
+- **Refusals.** Making a line, `move` and `align` succeed just when the settings, temperature, distances and delays are in range. `follow` is refused in just the two cases under "Following a weather station", and never gives `:delay_out_of_range` for those. `set_quiet_level` is refused just when the level is negative, and names that setting. Any of these calls that's refused changes nothing.
 - **Real time.** `process`, `move`, `align`, `follow`, `forget_readings`, `set_quiet_level` and `quiet_level` never allocate or free heap memory. `process`, `follow` and `set_quiet_level` always end, and nothing panics except on the caller's bugs above.
 
 Where the proofs stop:
 - A tower's delay is its formula in floating point. Converting a delay to or from fixed point is proved to within 2e-8 of a sample, so what happens closer than that to a limit is only tested. So is that a whole number converts exactly, though the test tries them all.
 - The rules for `follow` take the code's word for the speed of sound in each reading's air. That it matches the formula for humidity and wind is only tested. Temperatures are compared to a billionth of a degree.
-- `follow` converts each reading's delay, and the tolerance, to fixed point. That's proved from 0 to a billion samples, and only tested outside that. So it isn't proved that `follow` refuses a longer delay, or a negative one, such as a near tower with a negative `offset` can have.
+- `follow` converts each reading's delay, and the tolerance, to fixed point. That's proved from 0 to a billion samples, and only tested outside that. So it's only tested that `follow` takes a longer delay to be out of range, or a negative one, such as a near tower with a negative `offset` can have.
 - Quiet is judged on the samples of the mix. The curve between quiet samples can peak a quarter higher than `quiet_level`, in a crossfade or out of one.
 - The compiler checks allocation in this package's native build. To check it in your own program, claim it as the example does. A JavaScript build isn't checked, and its inner loops use BigInts, so expect it to allocate.
 - The rules for each frame are in rules/motion.stet and rules/sound.stet, and `process` is proved to follow them. Whether they're the right rules for a show is for a listener to judge.
@@ -156,6 +159,6 @@ That a tap exists, and that `out` and `towers` are the right size.
 - The losses at 10 and 15 kHz.
 - That a new line already has all its pages of memory. bench/paging.stet checks that on Linux, and is run by hand. The package doesn't lock them, so the system may still swap them out.
 
-As a check on the rules themselves, random shows are compared with a plain floating-point model, to a quarter of a 24-bit sample's last bit. They run at 1 to 192 kHz, with `move` and `align`, and one evening runs on the default settings. Others turn the quiet level as they go, or run `follow` beside a plain memory, in drawn weather with strays. One script runs the longest ring, a new level on it, 64 towers and the largest memory, and another proves and runs the example above.
+As a check on the rules themselves, random shows are compared with a plain floating-point model, to a quarter of a 24-bit sample's last bit. They run at 1 to 192 kHz, with `move` and `align`, and one evening runs on the default settings. Others turn the quiet level as they go, or run `follow` beside a plain memory, in drawn weather with strays, or beside a line of its own for each tower. One script runs the longest ring, a new level on it, 64 towers and the largest memory, and another proves and runs the example above.
 
 The speeds aren't checked by any test. It hasn't been run on a real sound system, and nobody has listened to it.

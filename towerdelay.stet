@@ -313,7 +313,11 @@ pub fn DelayLine.align(
 // Remembers a raw weather reading. Once the memory is full, this keeps each tap at its tower's
 // middle delay, which is the median of those that the remembered readings give. A tap that's
 // outside the tolerance, or between samples, starts moving to the nearest whole sample, as it does
-// for `move`. A reading that's refused isn't remembered, and changes nothing.
+// for `move`.
+//
+// A tap whose rounded middle delay is out of range is left as it was, and the call fails with
+// `:delay_out_of_range` for the first such tap. The reading is still remembered, and the other taps
+// have followed it. Any other failure is a refusal, and changes nothing.
 pub fn DelayLine.follow(
   edit self,
   towers: [Tower],
@@ -326,12 +330,19 @@ pub fn DelayLine.follow(
   claim terminates
 
   spec remembered = (old self).counting(reading)
-  claim succeeds == (old self).accepts(towers, reading)
-  claim if succeeds { identical(@memory.recent(), remembered) } else { identical(self, old self) }
+  spec is_remembered = (old self).accepts(towers, reading)
+  claim if is_remembered {
+    identical(@memory.recent(), remembered) and (succeeds or fails :delay_out_of_range(_))
+  } else {
+    identical(self, old self) and fails and not fails :delay_out_of_range(_)
+  }
+
+  claim if succeeds { @settings.all_fit(towers, remembered) }
+  claim if fails :delay_out_of_range(tap) { @settings.is_first_misfit(tap, towers, remembered) }
   claim identical(self, DelayLine { ..old self, taps: @taps, memory: @memory })
   claim @taps.size == old @taps.size
   claim if remembered.size < @settings.memory { @taps == old @taps }
-  claim if succeeds and remembered.size == @settings.memory {
+  claim if is_remembered and remembered.size == @settings.memory {
     every tap, tower in towers {
       @settings.has_followed(
         (old @taps)[tap],
@@ -342,11 +353,17 @@ pub fn DelayLine.follow(
     }
   }
 
-  // So no tower is left out of time, and strays can't send one astray.
-  claim if succeeds and remembered.size == @settings.memory {
+  // So no tower that's in range is left out of time, no other is touched, and strays can't send one
+  // astray.
+  claim if is_remembered and remembered.size == @settings.memory {
     every tap, tower in towers {
-      @settings.is_in_time(@taps[tap], @settings.middle_of(tower, remembered))
+      middle = @settings.middle_of(tower, remembered)
+      if @settings.fits(middle) { @settings.is_in_time(@taps[tap], middle) }
     }
+  }
+
+  claim every tap, tower in towers {
+    @taps[tap] == (old @taps)[tap] or @settings.fits(@settings.middle_of(tower, remembered))
   }
 
   claim every tap, tower in towers {
@@ -363,35 +380,36 @@ pub fn DelayLine.follow(
 
   if @memory.contradicts(reading.celsius) { fail :failed_sensor }
 
-  // This is a copy, since the reading may yet be refused.
-  var memory = @memory
-  memory.remember(latest)
-  prove identical(memory.recent(), remembered)
+  @memory.remember(latest)
+  prove identical(@memory.recent(), remembered)
+  var first_misfit: Size? = none
   for tap, tower in towers {
-    invariant every earlier in towers[..tap] {
-      @settings.fits(@settings.middle_of(earlier, remembered))
+    invariant if first_misfit is some(first) {
+      @settings.is_first_misfit(first, towers, remembered)
+    } else {
+      @settings.all_fit(towers[..tap], remembered)
     }
 
-    _ = checked_whole(tap, @settings.middle_delay(tower, memory), @limits.longest)
-  }
-
-  @memory = memory
-  if not @memory.is_full() { return }
-  for tap, tower in towers {
+    invariant if remembered.size < @settings.memory { @taps == old @taps }
     invariant every later in tap..towers.size { @taps[later] == (old @taps)[later] }
-    invariant every earlier in 0..tap {
-      @settings.has_followed(
-        (old @taps)[earlier],
-        @taps[earlier],
-        @settings.middle_of(towers[earlier], remembered),
-        deadline,
-      )
+    invariant if remembered.size == @settings.memory {
+      every earlier in 0..tap {
+        @settings.has_followed(
+          (old @taps)[earlier],
+          @taps[earlier],
+          @settings.middle_of(towers[earlier], remembered),
+          deadline,
+        )
+      }
     }
 
     middle = @settings.middle_delay(tower, @memory)
-    target = checked_whole(tap, middle, @limits.longest)
-    if not @settings.tolerates(@taps[tap].target, middle) {
-      @taps[tap].aim(target, frames_until(deadline, @settings.sample_rate), @limits)
+    if nearest_whole(middle) is some(target) and target <= @limits.longest {
+      if @memory.is_full() and not @settings.tolerates(@taps[tap].target, middle) {
+        @taps[tap].aim(target, frames_until(deadline, @settings.sample_rate), @limits)
+      }
+    } else if first_misfit is none {
+      first_misfit = tap
     }
   }
 
@@ -400,6 +418,8 @@ pub fn DelayLine.follow(
   } by {
     strays_are_outvoted(@settings, tower, remembered)
   }
+
+  if first_misfit is some(tap) { fail :delay_out_of_range(tap) }
 }
 
 // Empties the memory of readings, and moves nothing. Call it if the air has really changed by more
@@ -648,12 +668,6 @@ fn Reading.checked_air(self) -> Air fails Problem {
 fn Settings.tolerates(self, target: Delay, middle: Int) -> Bool {
   tolerance = to_ticks(@tolerance.float_seconds() * F64(@sample_rate))
   fraction(target) == 0 and (i128(target) - middle).abs() <= tolerance
-}
-
-fn checked_whole(tap: Size, ticks: Int, longest: Delay) -> Delay fails Problem {
-  delay = nearest_whole(ticks) else fail :delay_out_of_range(tap)
-  if delay > longest { fail :delay_out_of_range(tap) }
-  delay
 }
 
 fn checked_delay(tap: Size, samples: F64, longest: Delay) -> Delay fails Problem {

@@ -13,7 +13,7 @@ pub type Capacity = Int where 1 <= it <= max_readings and it % 2 == 1
 // A reading that's more degrees than this from the middle of a full memory is a failed sensor's.
 const largest_jump = 10.0
 
-// The readings are stored in the record itself, so a copy doesn't allocate.
+// The readings are stored in the record itself, so remembering one doesn't allocate.
 pub type Memory { pub readonly capacity: Capacity, slots: [Air; max_readings], count: Size = 0 }
   where count <= capacity
 

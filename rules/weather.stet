@@ -23,9 +23,6 @@ spec fn DelayLine.accepts(self, towers: [Tower], reading: Reading) -> Bool {
     and (every tower in towers { tower.is_valid() })
     and not (@memory.recent().size == @settings.memory
       and is_sudden(reading.celsius, @memory.recent()))
-    and every tower in towers {
-      @settings.fits(@settings.middle_of(tower, @counting(reading)))
-    }
 }
 
 spec fn Settings.delay_in(self, tower: Tower, weather: Air) -> Int {
@@ -47,11 +44,22 @@ spec fn Settings.fits(self, middle: Int) -> Bool {
   1 <= rounded(middle) <= frames_of(@longest_delay, @sample_rate)
 }
 
+spec fn Settings.all_fit(self, towers: [Tower], remembered: [Air]) -> Bool {
+  every tower in towers { @fits(@middle_of(tower, remembered)) }
+}
+
+spec fn Settings.is_first_misfit(self, tap: Int, towers: [Tower], remembered: [Air]) -> Bool {
+  0 <= tap < towers.size
+    and not @fits(@middle_of(towers[tap], remembered))
+    and @all_fit(towers[..tap], remembered)
+}
+
 spec fn Settings.tolerance_ticks(self) -> Int {
   to_ticks(@tolerance.float_seconds() * F64(@sample_rate))
 }
 
-// A tap that's close enough is left just as it was. Any other has had an ordinary move.
+// A tap whose delay doesn't fit, or that's close enough, is left just as it was. Any other has had
+// an ordinary move.
 spec fn Settings.has_followed(
   self,
   before: Tap,
@@ -59,8 +67,9 @@ spec fn Settings.has_followed(
   middle: Int,
   deadline: Duration,
 ) -> Bool {
-  if before.target % ticks_per_sample == 0
-      and (before.target - middle).abs() <= @tolerance_ticks() {
+  is_close =
+    before.target % ticks_per_sample == 0 and (before.target - middle).abs() <= @tolerance_ticks()
+  if is_close or not @fits(middle) {
     after == before
   } else {
     after.state() == before.state()

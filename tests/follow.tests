@@ -111,18 +111,6 @@ test "a failed sensor is refused until the memory is emptied" {
   expect line.target(0) == 28_977.0
 }
 
-test "a reading is refused if a middle delay would no longer fit" {
-  towers = [Tower { meters: 100.0 }, Tower { meters: 208.0 }]
-  var line = DelayLine.for_towers(towers, 30.0, Settings { memory: 3, longest_delay: 600ms })
-  read_out(edit line, towers, [30.0, 30.0, 25.0])
-  expect targets(line) == [13_753.0, 28_606.0]
-
-  expect line.follow(towers, Reading { celsius: 25.0 }) fails :delay_out_of_range(1)
-  expect targets(line) == [13_753.0, 28_606.0]
-  read_out(edit line, towers, [30.0])
-  expect targets(line) == [13_753.0, 28_606.0]
-}
-
 test "a bad value is refused, and doesn't help to fill the memory" {
   var line = line_for(one_tower, memory: 3)
   read_out(edit line, one_tower, [30.0])
@@ -210,17 +198,6 @@ test "it's the rounded middle delay that has to fit" {
   expect line.follow([tower], Reading { celsius: 30.0 }) fails :delay_out_of_range(0)
 }
 
-test "readings that don't fit can't jam a memory that's filling" {
-  towers = [Tower { meters: 208.0 }]
-  var line = DelayLine.for_towers(towers, 30.0, Settings { memory: 3, longest_delay: 600ms })
-  for _ in 0..2 {
-    expect line.follow(towers, Reading { celsius: 25.0 }) fails :delay_out_of_range(0)
-  }
-
-  read_out(edit line, towers, [30.0, 25.0, 30.0])
-  expect line.target(0) == 28_606.0
-}
-
 test "a refusal names the tap at fault, and moves no other" {
   tap = each(0..3)
   good = List.filled(3, Tower { meters: 50.0 })
@@ -228,9 +205,6 @@ test "a refusal names the tap at fault, and moves no other" {
   (tower, problem) = each(
     (Tower { meters: -1.0 }, Problem.bad_distance(tap)),
     (Tower { meters: 50.0, bearing: 361.0 }, Problem.bad_bearing(tap)),
-    (Tower { meters: 0.0 }, Problem.delay_out_of_range(tap)),
-    (Tower { meters: 1e300 }, Problem.delay_out_of_range(tap)),
-    (Tower { meters: F64.infinity() }, Problem.delay_out_of_range(tap)),
   )
 
   bad[tap] = tower

@@ -61,10 +61,13 @@ pub fn Pair.align(edit self, towers: [Tower], celsius: F64, deadline: Duration) 
 pub fn Pair.follow(edit self, towers: [Tower], reading: Reading, deadline: Duration) {
   match @memory.follow(towers.map(plain_tower), @taps, plain_reading(reading)) {
     :failed_sensor => expect @line.follow(towers, reading, deadline) fails :failed_sensor
-    :out_of_range(tap) =>
-      expect @line.follow(towers, reading, deadline) fails :delay_out_of_range(tap)
-    :accepted(moves) => {
-      @line.follow(towers, reading, deadline)
+    :accepted(moves, out_of_range) => {
+      if out_of_range.first() is some(first) {
+        expect @line.follow(towers, reading, deadline) fails :delay_out_of_range(first)
+      } else {
+        @line.follow(towers, reading, deadline)
+      }
+
       for tap, target in moves {
         if target is some(samples) { @move_plain_tap(tap, samples, deadline) }
       }

@@ -96,8 +96,9 @@ pub data PlainMemory {
   readings: List<PlainReading> = [],
 }
 
-// An accepted reading gives the delay to move each tap to, or none to leave it alone.
-pub type Verdict = failed_sensor | out_of_range(tap: Size) | accepted(List<F64?>)
+// An accepted reading gives the delay to move each tap to, or none to leave it alone. It also lists
+// the taps that are out of range.
+pub type Verdict = failed_sensor | accepted(moves: List<F64?>, out_of_range: List<Size>)
 
 // The reading's values and the towers have to be in range.
 pub fn PlainMemory.follow(
@@ -111,19 +112,21 @@ pub fn PlainMemory.follow(
     if (reading.celsius - usual).abs() > 10.0 { return :failed_sensor }
   }
 
-  readings = copy (@readings + [reading]).last_items(@capacity)
-  var moves = List<F64?>()
+  @readings = copy (@readings + [reading]).last_items(@capacity)
+  var moves = List<F64?>(), out_of_range = List<Size>()
   for tap, tower in towers {
-    middle = median(readings.map(remembered => seconds_late(tower, remembered) * @sample_rate))
+    middle = median(@readings.map(remembered => seconds_late(tower, remembered) * @sample_rate))
     rounded = (middle + 0.5).floor()
-    if not 1.0 <= rounded <= @longest { return :out_of_range(tap) }
+    is_in_range = 1.0 <= rounded <= @longest
+    if not is_in_range { out_of_range.push(tap) }
     target = taps[tap].target
     is_close = target == target.floor() and (target - middle).abs() <= @tolerance
-    moves.push(if readings.size < @capacity or is_close { none } else { rounded })
+    moves.push(
+      if @readings.size == @capacity and is_in_range and not is_close { rounded } else { none }
+    )
   }
 
-  @readings = readings
-  :accepted(moves)
+  :accepted(moves, out_of_range)
 }
 
 pub fn seconds_late(tower: PlainTower, reading: PlainReading) -> F64 {

@@ -1,5 +1,5 @@
 // What `follow` does when a tower's delay is out of range.
-import towerdelay { DelayLine, Reading, Tower }
+import towerdelay { DelayLine, Reading, Settings, Tower }
 import ./helpers { read_out, targets }
 
 // Follows a reading of dry, still air, which has to report this tap.
@@ -48,4 +48,42 @@ test "a far tower keeps in time while a near one needs too short a delay" {
   read_out(edit line, towers, List.filled(30, 35.0))
   expect_report(edit line, towers, 35.0, tap: 0)
   expect targets(line) == [5.0, 27_282.0]
+}
+
+test "a reading is remembered even if a middle delay no longer fits" {
+  towers = [Tower { meters: 100.0 }, Tower { meters: 208.0 }]
+  var line = DelayLine.for_towers(towers, 30.0, Settings { memory: 3, longest_delay: 600ms })
+  read_out(edit line, towers, [30.0, 30.0, 25.0])
+  expect targets(line) == [13_753.0, 28_606.0]
+
+  for celsius in [25.0, 30.0] {
+    expect_report(edit line, towers, celsius, tap: 1)
+    expect targets(line) == [13_868.0, 28_606.0]
+  }
+
+  read_out(edit line, towers, [30.0])
+  expect targets(line) == [13_753.0, 28_606.0]
+}
+
+test "readings that don't fit can't jam a memory that's filling" {
+  towers = [Tower { meters: 208.0 }]
+  var line = DelayLine.for_towers(towers, 30.0, Settings { memory: 3, longest_delay: 600ms })
+  made = line.target(0)
+  for celsius in [25.0, 25.0, 30.0, 25.0] {
+    expect_report(edit line, towers, celsius, tap: 0)
+    expect line.target(0) == made
+  }
+
+  read_out(edit line, towers, [30.0])
+  expect line.target(0) == 28_606.0
+}
+
+test "a report names the tap at fault, and moves every other" {
+  tap = each(0..3)
+  var towers = List.filled(3, Tower { meters: 50.0 })
+  var line = DelayLine.for_towers(towers, celsius: 30.0, Settings { memory: 1 })
+  expected = List.filled_by(3, other => if other == tap { line.target(tap) } else { 6993.0 })
+  towers[tap].meters = each(0.0, 1e300, F64.infinity())
+  expect_report(edit line, towers, 20.0, tap)
+  expect targets(line) == expected
 }
