@@ -79,9 +79,28 @@ fn largest_memory() {
   }
 }
 
+// Every other tower is beyond the longest ring, from before the largest memory has filled.
+fn half_out_of_range() {
+  near = List.filled_by(64, tap => Tower { meters: 1390.0 * F64(tap + 1) })
+  towers = List.filled_by(64, tap => if tap % 2 == 0 { near[tap] } else { Tower { meters: 1e6 } })
+  settings = Settings { sample_rate: 65_536, longest_delay: 256s, memory: 255 }
+  var line = DelayLine(List.filled(towers.size, 1.0), settings), reports = 0
+  for _ in 0..4 * 255 {
+    line.follow(towers, Reading { celsius: 30.0 }) catch :delay_out_of_range(1) { reports += 1 }
+  }
+
+  if reports != 4 * 255 { panic("a tower that's out of range wasn't reported") }
+  still = DelayLine.for_towers(near, celsius: 30.0, settings)
+  for tap in 0..towers.size {
+    expected = if tap % 2 == 0 { still.delay(tap).round() } else { 1.0 }
+    if line.target(tap) != expected { panic("just the towers that are in range should follow") }
+  }
+}
+
 fn main() {
   longest_ring()
   longest_passage()
   sixty_four_towers()
   largest_memory()
+  half_out_of_range()
 }

@@ -1,6 +1,8 @@
 // What `follow` does when a tower's delay is out of range.
 import towerdelay { DelayLine, Reading, Settings, Tower }
-import ./helpers { read_out, targets }
+import ./helpers { hold, read_out, targets }
+
+const loud = i32.max_value()
 
 // Follows a reading of dry, still air, which has to report this tap.
 fn expect_report(edit line: DelayLine, towers: [Tower], celsius: F64, tap: Size) {
@@ -86,4 +88,68 @@ test "a report names the tap at fault, and moves every other" {
   towers[tap].meters = each(0.0, 1e300, F64.infinity())
   expect_report(edit line, towers, 20.0, tap)
   expect targets(line) == expected
+}
+
+test "the first tap that's out of range is reported while the memory fills, and after" {
+  var towers = [Tower { meters: 100.0 }, Tower { meters: 100.0 }, Tower { meters: 200.0 }]
+  var line = DelayLine.for_towers(towers, celsius: 30.0, Settings { memory: 3 })
+  made = targets(line)
+  towers[0] = Tower { meters: 0.0, offset: -10ms }
+  towers[1].meters = 1000.0
+  for _ in 0..3 {
+    expect targets(line) == made
+    expect_report(edit line, towers, 26.0, tap: 0)
+  }
+
+  expect targets(line) == [made[0], made[1], 27_689.0]
+  for tap in 0..2 {
+    expect line.motion(tap) == :steady and line.delay(tap).is_near(13_752.82, 0.005)
+  }
+
+  // The other refusals come first. If they were remembered, they'd outvote the readings of 26.
+  for _ in 0..3 {
+    expect line.follow(towers, Reading { celsius: 0.0 }) fails :failed_sensor
+    expect line.follow(towers, Reading { celsius: 20.0, humidity: 101.0 }) fails :bad_humidity
+    expect line.follow([towers[0], towers[1], Tower { meters: -1.0 }], Reading {
+      celsius: 20.0,
+    }) fails :bad_distance(2)
+  }
+
+  expect targets(line) == [made[0], made[1], 27_689.0]
+  expect_report(edit line, towers, 20.0, tap: 0)
+  expect targets(line) == [made[0], made[1], 27_689.0]
+}
+
+test "a tap that's out of range keeps its wait and its deadline" {
+  var towers = [Tower { meters: 200.0 }, Tower { meters: 400.0 }]
+  var line = DelayLine.for_towers(towers, celsius: 30.0, Settings { memory: 1 })
+  read_out(edit line, towers, [30.0])
+  hold(edit line, loud, 2 * 48_000)
+  expect [line.delay(0), line.delay(1)] == [27_506.0, 55_011.0]
+
+  read_out(edit line, towers, [26.0])
+  expect targets(line) == [27_689.0, 55_378.0]
+  hold(edit line, loud, 10 * 48_000)
+
+  towers[1].meters = 1000.0
+  expect line.follow(towers, Reading { celsius: 22.0 }, deadline: 1s) fails :delay_out_of_range(1)
+  expect targets(line) == [27_876.0, 55_378.0]
+
+  // Tap 0 waits 1 s more, and tap 1 waits 20 s more.
+  for (tap, frames) in [(0, 48_000), (1, 19 * 48_000 - 1)] {
+    hold(edit line, loud, frames)
+    expect line.motion(tap) == :waiting
+    hold(edit line, loud, 1)
+    expect line.motion(tap) == :crossfading
+  }
+}
+
+test "a tap that's out of range finishes its glide" {
+  var line = DelayLine([480.0], Settings { memory: 1 })
+  line.move(0, 481.0)
+  hold(edit line, loud, 2000)
+  expect_report(edit line, [Tower { meters: 1000.0 }], 30.0, tap: 0)
+  expect line.motion(0) == :gliding
+  hold(edit line, loud, 2001)
+  expect line.motion(0) == :steady and line.delay(0) == 481.0
 }
