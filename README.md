@@ -148,7 +148,7 @@ Where the proofs stop:
 - The rules for each frame are in rules/motion.stet and rules/sound.stet, and `process` is proved to follow them. Whether they're the right rules for a show is for a listener to judge.
 
 ## What's checked at run time
-That a tap exists, and that `out` and `towers` are the right size.
+That a tap exists, and that `out` and `towers` are the right size. A program that says `must not panic` can be released if it rules those out itself, as by testing `tap_count()` before the call.
 
 ## What's only tested
 - The defaults in the tables above.
@@ -159,6 +159,6 @@ That a tap exists, and that `out` and `towers` are the right size.
 - The losses at 10 and 15 kHz.
 - That a new line already has all its pages of memory. bench/paging.stet checks that on Linux, and is run by hand. The package doesn't lock them, so the system may still swap them out.
 
-As a check on the rules themselves, random shows are compared with a plain floating-point model, to a quarter of a 24-bit sample's last bit. They run at 1 to 192 kHz, with `move` and `align`, and one evening runs on the default settings. Others turn the quiet level as they go, or run `follow` beside a plain memory, in drawn weather with strays, or beside a line of its own for each tower. One script runs the longest ring, a new level on it, 64 towers and the largest memory, and another proves and runs the example above.
+As a check on the rules themselves, random shows are compared with a plain floating-point model, to a quarter of a 24-bit sample's last bit. They run at 1 to 192 kHz, with `move` and `align`, and one evening runs on the default settings. Others turn the quiet level as they go, or run `follow` beside a plain memory, in drawn weather with strays, or beside a line of its own for each tower. One script runs the longest ring, a new level on it, 64 towers and the largest memory, another proves and runs the example above, and a third releases a program that makes every call and says `must not panic`.
 
 The speeds aren't checked by any test. It hasn't been run on a real sound system, and nobody has listened to it.

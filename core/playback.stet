@@ -38,7 +38,9 @@ pub fn glide(history: [i32], from: Delay, step: Int, edit out: [i32]) {
   spec to = from + out.size * step
   require step != 0 and -one_sample < step < one_sample and out.size <= chunk_frames
   proved require one_sample <= to <= max_samples * one_sample
-  proved require out.size + reach(max(from, to)) <= history.size
+
+  // This spells out `reach`, since calling it here would break an importer's `must not panic`.
+  proved require out.size + max(from, to) / one_sample + 2 <= history.size
   spec first = history.size - out.size
   claim every k in 0..out.size {
     out[k] == sound_at(history, first + k, from + (k + 1) * step)

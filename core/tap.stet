@@ -88,8 +88,9 @@ pub fn Tap.advance(
   proved require limits.keep(scene.pace) and scene.pace.quiet_level >= 0 and @fades_by(limits)
   proved require holds_runs(quiet_runs, scene.mix, scene.now, scene.pace.quiet_level)
 
-  // The tap's passage begins within the runs.
-  proved require whole_samples(max(@delay, @target)) + limits.fade_length + 3 <= quiet_runs.size
+  // The tap's passage begins within the runs. This spells out `whole_samples`, since calling it
+  // here would break an importer's `must not panic`.
+  proved require max(@delay, @target) / one_sample + limits.fade_length + 3 <= quiet_runs.size
   spec before = old self
   spec is_free = before.fade is none
   spec may_jump = before.due_in == 0 or before.is_quiet(limits.fade_length, quiet_runs)
