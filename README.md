@@ -65,7 +65,9 @@ Any other reading is accepted, whatever delays it gives. If a tower's rounded mi
 
 **It has limits.**
 - A sensor that's wrong from the start, or by 10 °C or less, is believed once it has most of the memory. So is a wrong humidity or wind that's in range.
-- After a real jump of more than 10 °C, every reading is refused until the operator empties the memory with `forget_readings`. So are a mended sensor's, if it was that far out from the start.
+- A good sensor is refused too, if the air changes by more than 10 °C within (`memory` + 1) / 2 readings, since the median is that far behind. It needn't be a jump. A steady change of over 20 / (`memory` + 1) °C a reading is enough: about 0.32 °C with the default memory of 61, 1.67 °C with 11, and 0.08 °C with 255.
+- So a slow station wants a shorter memory, though that outvotes fewer strays. If it reports each minute, a thunderstorm that cools the air by 0.33 °C a minute is refused from the 31st reading on by default, and followed with a memory of 11.
+- A refused reading isn't remembered, so the refusals go on until the air is back within 10 °C of the old median, or the operator empties the memory with `forget_readings`. That goes for a mended sensor too, if it was that far out from the start. **Check the sensor before you empty the memory,** since a dead one would then be believed.
 - A real change is followed only once it has most of the memory, which by default takes 31 readings.
 
 ## Changing the quiet level

@@ -423,7 +423,8 @@ pub fn DelayLine.follow(
 }
 
 // Empties the memory of readings, and moves nothing. Call it if the air has really changed by more
-// than 10 °C, since `follow` takes that for a failed sensor.
+// than 10 °C, since `follow` takes that for a failed sensor. Check the sensor first, since a dead
+// one would then be believed.
 pub fn DelayLine.forget_readings(edit self) {
   claim never allocates
   claim never frees
