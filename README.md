@@ -70,6 +70,8 @@ Any other reading is accepted, whatever delays it gives. If a tower's rounded mi
 - A refused reading isn't remembered, so the refusals go on until the air is back within 10 °C of the old median, or the operator empties the memory with `forget_readings`. That goes for a mended sensor too, if it was that far out from the start. **Check the sensor before you empty the memory,** since a dead one would then be believed.
 - A real change is followed only once it has most of the memory, which by default takes 31 readings.
 
+**`follow` undoes a trim by ear, without warning.** Once the memory is full, the next reading sends back a tap that you've trimmed with `move`, unless it's on a whole sample within `tolerance` of its middle delay. A lasting trim goes in the tower's `offset`.
+
 ## Changing the quiet level
 A crowd can keep the gaps between songs over `quiet_level`, so that large corrections wait for their deadlines. `set_quiet_level` raises or lowers it between two blocks. From the next frame, every tap judges its passage by the new level, including the sound that's already on its way to the tower. Targets, deadlines, glides and remembered readings are left alone, and so is a crossfade that has begun.
 

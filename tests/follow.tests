@@ -59,6 +59,19 @@ test "only a whole sample is left alone, up to just 24 samples away" {
   expect line.target(0) == expected
 }
 
+test "a reading undoes a trim by hand, but keeps one that's in the offset" {
+  var line = line_for(one_tower, memory: 1)
+  read_out(edit line, one_tower, [30.0])
+  line.move(0, 27_746.0)
+  read_out(edit line, one_tower, [30.0])
+  expect line.target(0) == 27_506.0
+
+  for _ in 0..10 {
+    read_out(edit line, [Tower { meters: 200.0, offset: 5ms }], [30.0])
+    expect line.target(0) == 27_746.0
+  }
+}
+
 test "strays neither end a wait nor put off its deadline" {
   towers = [Tower { meters: 400.0 }]
   var line = line_for(towers, memory: 5)
