@@ -119,7 +119,7 @@ bench/main.stet times 64 towers at 96 kHz, in blocks of 128 frames. On one core 
 | Gliding | 1.5 ns | 0.9% |
 | Crossfading | 2.3 ns | 1.4% |
 
-With 64 towers and 255 readings, a call of `follow` takes about 0.35 ms, and 99% take under 0.45 ms. That's a quarter to a third of one such block, so leave room for it, and pass at most one reading between two blocks.
+With 64 towers and 255 readings, a call of `follow` takes about 0.17 ms, and 99% take under 0.35 ms. That's an eighth to a quarter of one such block, so leave room for it, and pass at most one reading between two blocks.
 
 On the default settings, `set_quiet_level` takes about 0.16 ms, and 99% of calls take under 0.4 ms. A block of 128 frames lasts 2.7 ms there. If a knob sends several levels between two blocks, pass just the last. The level that the line already has costs next to nothing. A new one goes over every sample of `longest_delay` and `crossfade`, however many towers there are. So it takes twice as long at 96 kHz, and 0.1 s if both are at their limits, which is too long for a live block.
 
