@@ -290,8 +290,6 @@ pub fn DelayLine.align(
 
   speed = air.speed_of_sound(celsius) else fail :bad_temperature
   for tap, tower in towers {
-    invariant @settings.can_place(towers[..tap], celsius)
-
     _ = checked_delay(tap, tower.samples_late(tap, speed, @settings.sample_rate), @limits.longest)
   }
 

@@ -21,6 +21,7 @@ fn at_rank(values: [Int], rank: Size) -> Int {
   var low = values.min() else panic("there's a value")
   var high = values.max() else panic("there's a value")
   while low < high {
+    // The value at this rank is still from `low` to `high`.
     invariant values.count(value => value < low) <= rank < values.count(value => value <= high)
     decreases high - low
 

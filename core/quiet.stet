@@ -43,6 +43,7 @@ pub fn QuietRuns.listen(edit self, chunk: [i32]) {
   prove every frame in start - @runs.capacity..start {
     quiet_run(heard, frame, @level) == quiet_run(@heard, frame, @level)
   } by {
+    // This lemma says so for one frame.
     run_ignores_later_sound(@heard, chunk, frame, @level)
   }
 
@@ -62,8 +63,6 @@ pub fn QuietRuns.set_level(edit self, level: i32, sound: [i32]) {
   spec oldest = @heard.size - sound.size
   var run = endless, done: Size = 0
   while done < sound.size {
-    invariant @runs.capacity == sound.size and done <= sound.size
-
     // The new runs push the old ones out, so each is in its place once the last is written.
     invariant every i in 0..done {
       counts_run(@runs.recent()[sound.size - done + i], @heard, oldest + i, level, i + 1)

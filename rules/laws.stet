@@ -55,6 +55,8 @@ fn play_whole_and_cut(
   spec middle = halves
   halves.process(mix[cut..], edit second)
   prove middle.scene(mix[cut..]) == line.scene(mix).later(cut)
+
+  // The first half's scene is the whole block's, without the sound that comes later.
   prove Scene { ..line.scene(mix[..cut]), mix: line.scene(mix[..cut]).mix + mix[cut..] }
     == line.scene(mix)
   prove every tap, before in line.taps {
@@ -68,6 +70,8 @@ fn play_whole_and_cut(
 
     // Each half performs its part of the whole block's scene.
     prove before.state().performs(line.scene(mix), joined[..cut], middle.taps[tap].state())
+
+    // The second takes up where the first left off.
     prove middle.taps[tap].state()
       .performs(line.scene(mix).later(cut), joined[cut..], halves.taps[tap].state())
     parts_join(

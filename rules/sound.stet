@@ -149,6 +149,8 @@ proof fn gain_is_close(position: Int, steps: Int, scale: Int, slope: Int, gain: 
   // Two roundings each cost the gain at most one: the slope's, over the whole fade, and its own.
   slope_error = (scale << 30) - slope * steps
   gain_error = position * slope - gain * scale
+
+  // The whole error is made of those two.
   prove ((position << 30) - gain * steps) * scale == position * slope_error + gain_error * steps
 }
 
