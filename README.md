@@ -55,17 +55,17 @@ A `Reading` has `celsius` (-90 to 60), a relative `humidity` (0 to 100%), a `win
 
 Sound goes toward a tower at its dry speed × (1 + 0.16 v) − `wind_speed` × cos(`wind_bearing` − `bearing`), where v = `humidity`/100 × 0.00603 × e^(17.62 `celsius` / (243.12 + `celsius`)).
 
-The line remembers the latest readings that it accepted, and they move nothing until that memory is full. Each of them gives a tower a delay, by the tower as it's given in this call, and their median is its *middle delay*. A tap whose target is a whole sample within `tolerance` of that is left alone, and so is its deadline. Any other is moved to the nearest whole sample, halves up, as by `move`. So a tower comes to rest where it plays the mix exactly.
+The line remembers the latest readings that it accepted, and they move nothing until that memory is full. Each of them gives a tower a delay, by the tower as it's given in this call, and their median is its *middle delay*. A tap whose target is a whole sample within `tolerance` of that is left alone, and so is its deadline. Any other is moved to the nearest whole sample, halves up, as by `move`, if that's in range. So a tower comes to rest where it plays the mix exactly.
 
 A reading is refused, isn't remembered, and changes nothing, if:
 - any of its values, or a tower's distance or bearing, is out of range or isn't a number.
 - the memory is full, and its temperature is more than 10 °C from the median of those remembered. That's `:failed_sensor`.
 
-Any other reading is accepted, whatever delays it gives. If a tower's rounded middle delay, counting this reading, is under one sample or over `longest_delay`, its tap is left just as it was, with any glide, wait or deadline. It follows again from the first reading that brings it into range. Until then, and while the memory fills too, `follow` fails with `:delay_out_of_range` for the first such tap. **After this one report, the reading is remembered, and the other towers have followed.** So don't give that reading again. `align` is different, and moves no tap if any delay is out of range.
+Any other reading is accepted, whatever delays it gives. If a tower's rounded middle delay, counting this reading, is under one sample or over `longest_delay`, its tap is left just as it was, with any glide, wait or deadline. It follows again from the first reading that brings it into range. `follow` fails with `:delay_out_of_range` for the first such tap, even while the memory fills. **After this one report, the reading is remembered, and the other towers have followed.** So don't give that reading again. `align` is different, and moves no tap if any delay is out of range.
 
 **It has limits.**
 - A sensor that's wrong from the start, or by 10 °C or less, is believed once it has most of the memory. So is a wrong humidity or wind that's in range.
-- A good sensor is refused too, if the air changes by more than 10 °C within (`memory` + 1) / 2 readings, since the median is that far behind. It needn't be a jump. A steady change of over 20 / (`memory` + 1) °C a reading is enough: about 0.32 °C with the default memory of 61, 1.67 °C with 11, and 0.08 °C with 255.
+- A good sensor is refused too, if the air only cools, or only warms, by more than 10 °C within (`memory` + 1) / 2 readings, since the median is then that far behind. It needn't be a jump. A steady change of over 20 / (`memory` + 1) °C a reading is enough: about 0.32 °C with the default memory of 61, 1.67 °C with 11, and 0.08 °C with 255.
 - So a slow station wants a shorter memory, though that outvotes fewer strays. If it reports each minute, a thunderstorm that cools the air by 0.33 °C a minute is refused from the 31st reading on by default, and followed with a memory of 11.
 - A refused reading isn't remembered, so the refusals go on until the air is back within 10 °C of the old median, or the operator empties the memory with `forget_readings`. That goes for a mended sensor too, if it was that far out from the start. **Check the sensor before you empty the memory,** since a dead one would then be believed.
 - A real change is followed only once it has most of the memory, which by default takes 31 readings.
@@ -137,7 +137,7 @@ These hold for every sample rate, setting, number of towers and size of block, h
 - **Blocks.** Cutting a block in two changes no bit of the output, and no tap's motion.
 - **Towers.** `for_towers` and `align` give each tap its own tower's distance divided by the speed of sound in dry, still air, plus its offset. That speed is 331.3 m/s at 0 °C, and goes as the square root of the absolute temperature. `align` gives each tap the stated deadline, as `move` does, and `move` leaves the other taps alone.
 - **The memory.** It holds just the latest readings that `follow` accepted since the line was made or `forget_readings` was called. No other call changes it. `forget_readings` moves nothing, and nor does `follow` until the memory is full.
-- **Following.** Once an accepted reading leaves the memory full, every tap whose rounded middle delay is in range has a target that's a whole sample, within `tolerance` of its middle delay, or half a sample if that's more. A tap whose target was already a whole sample within `tolerance` is left just as it was. Any other is sent to the nearest whole sample as by `move`, so it still has to glide or crossfade there.
+- **Following.** Once an accepted reading leaves the memory full, every tap whose rounded middle delay is in range has a target that's a whole sample, within `tolerance` of its middle delay, or half a sample if that's more. Of those, one whose target was already a whole sample within `tolerance` is left just as it was. The rest are sent to the nearest whole sample as by `move`, so they still have to glide or crossfade there.
 - **A tower that's out of range.** `follow` never changes a tap whose rounded middle delay is out of range. Unless the reading is refused, it reports the first such tap, and if there's none it succeeds. So long as their distances and bearings aren't refused, the other towers make no difference to what `follow` does to a tap, or to which readings it remembers.
 - **Strays.** While most of a full memory is good readings, `follow` sends no tower more than half a sample outside the delays that the good ones give, whatever the rest say.
 - **Refusals.** Making a line, `move` and `align` succeed just when the settings, temperature, distances and delays are in range. `follow` is refused in just the two cases under "Following a weather station", and never gives `:delay_out_of_range` for those. `set_quiet_level` is refused just when the level is negative, and names that setting. Any of these calls that's refused changes nothing.
