@@ -46,7 +46,7 @@ fn main() {
 
 Samples are `i32`s that use the whole range, so shift 24-bit audio left by 8. A line has one owner, so call `follow`, `align` and `set_quiet_level` on the audio thread, between blocks.
 
-**Give a live sensor's readings to `follow`, and not to `align`.** `align` believes any temperature from -90 °C to 60 °C, however sudden, and a small correction ends a wait. So one stray reading can move a tower, or cancel its deadline. A failed sensor's 0 is believed too, and on a 30 °C night that makes a 200 m tower 31 ms late.
+**Give a live sensor's readings to `follow`, and not to `align`.** `align` believes any temperature from -90 °C to 60 °C, however sudden, and a small correction ends a wait. So one stray reading can move a tower, or cancel its deadline. A failed sensor's 0 is believed too, and on a 30 °C night that makes a 200 m tower 31 ms late. `align` and `for_towers` also take the air to be dry and still. On a humid tropical night sound is about 0.5% faster, which is 1.4 ms for each 100 m.
 
 demo/main.stet follows three towers through a cooling evening, with a stray reading and a failed sensor. Build it with `stet build demo/main.stet -o tmp/demo`, and run `tmp/demo`.
 
