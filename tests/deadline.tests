@@ -1,13 +1,13 @@
 import towerdelay { DelayLine, Settings, Tower }
-import ./helpers { hold }
+import ./helpers { hold, music, second }
 
 const loud = i32.max_value()
 
-// Checks that every tap waits for just this many frames of loud music.
+// Checks that every tap waits for just this many frames of music.
 fn expect_wait(edit line: DelayLine, frames: Size) {
-  hold(edit line, loud, frames)
+  hold(edit line, music, frames)
   for tap in 0..line.tap_count() { expect line.motion(tap) == :waiting }
-  hold(edit line, loud, 1)
+  hold(edit line, music, 1)
   for tap in 0..line.tap_count() { expect line.motion(tap) == :crossfading }
 }
 
@@ -31,4 +31,17 @@ test "align gives each of 64 towers its own delay, and the stated deadline" {
 
   cooled = DelayLine.for_towers(towers, celsius: 20.0, settings)
   for tap in 0..towers.size { expect line.delay(tap) == cooled.delay(tap) }
+}
+
+test "one stray align ends a wait, and the next wait has a whole new deadline" {
+  towers = [Tower { meters: 200.0 }]
+  var line = DelayLine.for_towers(towers, celsius: 30.0)
+  hold(edit line, music, second)
+  line.align(towers, celsius: 22.0)
+  hold(edit line, music, 20 * second)
+  expect line.motion(0) == :waiting
+  line.align(towers, celsius: 30.0)
+  expect line.motion(0) == :steady
+  line.align(towers, celsius: 22.0)
+  expect_wait(edit line, 1_440_000)
 }

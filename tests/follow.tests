@@ -1,7 +1,7 @@
 // How the towers follow the readings that a line accepts.
 import random
 import towerdelay { DelayLine, Motion, Problem, Reading, Settings, Tower }
-import ./helpers { delayed, hold, noise, play, read_out, targets }
+import ./helpers { delayed, hold, music, noise, play, read_out, second, targets }
 
 const loud = i32.max_value()
 const one_tower = [Tower { meters: 200.0 }]
@@ -83,10 +83,10 @@ test "strays neither end a wait nor put off its deadline" {
   expect line.motion(0) == :steady and line.delay(0) == 55_011.0
 
   // Second 0 has the third reading of 26.
-  for second in 0..=30 {
-    read_out(edit line, towers, [if second > 0 and second % 5 == 0 { 30.0 } else { 26.0 }])
+  for seconds in 0..=30 {
+    read_out(edit line, towers, [if seconds > 0 and seconds % 5 == 0 { 30.0 } else { 26.0 }])
     expect line.motion(0) == :waiting and line.target(0) == 55_378.0
-    hold(edit line, loud, if second < 30 { 48_000 } else { 1 })
+    hold(edit line, loud, if seconds < 30 { 48_000 } else { 1 })
   }
 
   expect line.motion(0) == :crossfading
@@ -313,4 +313,27 @@ test "an hour of a jittery sensor moves a tower just once" {
   }
 
   expect seen[1..] == [30_256.0]
+}
+
+test "a line with no towers still remembers readings, and refuses a failed sensor's" {
+  var line = line_for([], memory: 1)
+  read_out(edit line, [], [30.0])
+  expect line.follow([], Reading { celsius: 19.0 }) fails :failed_sensor
+  line.forget_readings()
+  expect line.follow([], Reading { celsius: 19.0 }) succeeds
+}
+
+test "with no tolerance, the same reading again gives a waiting tap its sooner deadline" {
+  (settings, motion) = each(
+    (Settings { memory: 1, tolerance: 0s }, Motion.crossfading),
+    (Settings { memory: 1 }, Motion.waiting),
+  )
+
+  var line = DelayLine.for_towers(one_tower, celsius: 30.0, settings)
+  hold(edit line, music, second)
+  read_out(edit line, one_tower, [26.0])
+  expect line.motion(0) == :waiting and line.target(0) == 27_689.0
+  line.follow(one_tower, Reading { celsius: 26.0 }, deadline: 0s)
+  hold(edit line, music, 1)
+  expect line.motion(0) == motion
 }

@@ -1,6 +1,12 @@
 import random
 import towerdelay { DelayLine, Reading, Tower }
 
+// The frames in a second, on the default settings.
+pub const second = 48_000
+
+// A sample that's well over the default quiet level.
+pub const music = 1_000_000_000
+
 // Plays one block, and returns what each tap played.
 pub fn play(edit line: DelayLine, mix: [i32]) -> List<List<i32>> {
   var out = List.filled(line.tap_count() * mix.size, i32(0))

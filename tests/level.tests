@@ -1,9 +1,7 @@
 // Changing the quiet level during the show, on the default settings.
 import towerdelay { DelayLine, Motion, Settings, Tower }
-import ./helpers { hold, noise, play, read_out }
+import ./helpers { hold, music, noise, play, read_out, second }
 
-const second = 48_000
-const music = 1_000_000_000
 const crowd = 38_000_000
 const usual_level = 21_474_836
 const raised_level = 68_000_000
@@ -99,4 +97,17 @@ test "the remembered readings are kept" {
   expect line.target(0) != 27_506.0
   read_out(edit line, towers, [30.0])
   expect line.target(0) == 27_506.0
+}
+
+test "a level that's over the music for one block lets a waiting tap make its whole crossfade" {
+  var line = moved_line()
+  hold(edit line, music, 128)
+  expect line.motion(0) == :waiting
+  line.set_quiet_level(i32.max_value())
+  hold(edit line, music, 128)
+  line.set_quiet_level(usual_level)
+  hold(edit line, music, 2271)
+  expect line.motion(0) == :crossfading
+  hold(edit line, music, 1)
+  expect line.motion(0) == :steady and line.delay(0) == 24_480.0
 }
