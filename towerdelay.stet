@@ -5,6 +5,7 @@
 
 pub module
 
+part line/audio, line/checks, line/steering
 part rules/laws, rules/line, rules/weather
 
 // A panic would silence the show. This also proves that every read is inside the ring.
@@ -12,25 +13,13 @@ must not panic
 
 import ./core/air { Air, Heading }
 import ./core/delay {
-  Delay, fraction, from_duration, from_samples, max_samples, nearest_whole, one_sample, to_samples,
-  to_ticks,
+  Delay, fraction, frames_in, frames_until, from_duration, from_samples, max_samples, nearest_whole,
+  one_sample, to_samples, to_ticks,
 }
-import ./core/median { is_median, median }
 import ./core/memory as memories { Memory, is_sudden }
-import ./core/playback { chunk_frames, reach }
 import ./core/quiet { QuietRuns }
 import ./core/ring { Ring }
-import ./core/tap as taps { Countdown, Limits, Tap }
-import ./rules/blocks { later_sound_is_unread, parts_join }
-import ./rules/motion { Pace, Scene, is_in_range }
-import ./rules/passages { holds_runs }
-import ./rules/promises {
-  early_fades_stay_quiet, fades_quietly, is_busy, large_corrections_wait, resting_is_exact,
-  small_corrections_glide, time_passes,
-}
-import ./rules/sound { holds_newest }
-import ./rules/stretches { crossfading }
-import ./rules/units { frames_of, is_near, ticks_of, ticks_per_sample }
+import ./core/tap as taps { Limits, Tap }
 
 pub data Settings {
   sample_rate: Int = 48_000,
@@ -537,180 +526,4 @@ pub fn DelayLine.process(edit self, mix: [i32], edit out: [i32]) {
   } by {
     resting_is_exact(before.state(), scene, channel(out, index, mix.size), @taps[index].state())
   }
-}
-
-// Plays the chunk that begins at frame `start` of a block.
-fn DelayLine.process_chunk(
-  edit self,
-  chunk: [i32],
-  start: Size,
-  block_size: Size,
-  edit out: [i32],
-) {
-  require chunk.size <= chunk_frames and start + chunk.size <= block_size
-  proved require out.size == @taps.size * block_size
-  spec end = start + chunk.size
-  spec scene = (old self).scene(chunk)
-  claim @show == old @show + chunk and @settings == old @settings and @taps.size == old @taps.size
-  claim every index, before in old @taps {
-    before.state()
-      .performs(scene, channel(out, index, block_size)[start..end], @taps[index].state())
-  }
-
-  claim every index in 0..@taps.size {
-    every k in 0..start {
-      out[index * block_size + k] == (old out)[index * block_size + k]
-    }
-  }
-
-  @sound.write(chunk)
-  @quiet.listen(chunk)
-  @show = proof_only(@show + chunk)
-  for current in 0..@taps.size {
-    at = current * block_size + start
-    edit part = out[at..at + chunk.size]
-    play(
-      edit @taps[current],
-      @limits,
-      @sound.recent(),
-      @quiet.recent(),
-      edit part,
-      proof_only(scene),
-    )
-  }
-}
-
-// Plays one tap's part of the chunk that has just been written to the end of `sound`.
-fn play(
-  edit tap: Tap,
-  limits: Limits,
-  sound: [i32],
-  quiet_runs: [i32],
-  edit out: [i32],
-  scene: ProofOnly<Scene>,
-) {
-  require out.size <= chunk_frames
-  require sound.size == quiet_runs.size == ring_size(limits)
-  proved require tap.stays_within(limits.longest) and tap.fades_by(limits)
-  proved require limits.keep(scene.pace) and scene.pace.quiet_level >= 0
-  proved require scene.now + out.size == scene.mix.size and holds_newest(sound, scene.mix)
-  proved require holds_runs(quiet_runs, scene.mix, scene.mix.size - 1, scene.pace.quiet_level)
-  claim tap.stays_within(limits.longest) and tap.fades_by(limits)
-  claim (old tap).state().performs(scene, out, tap.state())
-
-  var done: Size = 0
-  while done < out.size {
-    invariant tap.stays_within(limits.longest) and tap.fades_by(limits)
-    invariant (old tap).state().performs(scene, out[..done], tap.state())
-    decreases out.size - done
-
-    spec middle = tap.state()
-    spec earlier = out[..done]
-    left = out.size - done
-    stretch = tap.advance(
-      left,
-      limits,
-      quiet_runs[..quiet_runs.size - left + 1],
-      proof_only(scene.later(done)),
-    )
-    end = done + stretch.frames()
-    history = sound[..sound.size - (out.size - end)]
-    match stretch {
-      :steady(_, delay) => playback.steady(history, delay, edit out[done..end])
-      :glide(_, from, step) => playback.glide(history, from, step, edit out[done..end])
-      :crossfade(_, fade, to) => playback.crossfade(history, fade, to, edit out[done..end])
-    }
-
-    prove every k in 0..end - done {
-      out[done + k] == stretch.sound(k, scene.mix, scene.now + done + k)
-    }
-
-    prove out[..end][..done] == earlier
-    prove middle.performs(scene.later(done), out[..end][done..], tap.state())
-    proof parts_join((old tap).state(), scene, out[..end], done, middle, tap.state())
-    done = end
-  }
-}
-
-// A near tower's quiet passage can begin up to a crossfade further back than any tap reads, and a
-// new quiet level has to judge all of it. With a chunk to spare, writing one never overwrites what
-// a tap is about to need.
-fn ring_size(limits: Limits) -> Size { reach(limits.longest) + limits.fade_length + chunk_frames }
-
-fn Tower.samples_late(self, tap: Size, meters_per_second: F64, sample_rate: Int) -> F64
-    fails Problem {
-  if not @meters >= 0.0 { fail :bad_distance(tap) }
-  @samples_at(meters_per_second, sample_rate)
-}
-
-fn Tower.samples_at(self, meters_per_second: F64, sample_rate: Int) -> F64 {
-  (@meters / meters_per_second + @offset.float_seconds()) * F64(sample_rate)
-}
-
-// This is in ticks, and may be out of range.
-fn Settings.middle_delay(self, tower: Tower, memory: Memory) -> Int {
-  require memory.recent().size > 0
-  claim result == @middle_of(tower, memory.recent())
-
-  heading = Heading(tower.bearing)
-  memory.middle(weather => to_ticks(tower.samples_at(weather.speed_toward(heading), @sample_rate)))
-}
-
-fn Reading.checked_air(self) -> Air fails Problem {
-  if not -90.0 <= @celsius <= 60.0 { fail :bad_temperature }
-  if not 0.0 <= @humidity <= 100.0 { fail :bad_humidity }
-  if not 0.0 <= @wind_speed <= 40.0 { fail :bad_wind_speed }
-  if not 0.0 <= @wind_bearing <= 360.0 { fail :bad_wind_bearing }
-  Air(@celsius, @humidity, @wind_speed, @wind_bearing)
-}
-
-fn Settings.tolerates(self, target: Delay, middle: Int) -> Bool {
-  tolerance = to_ticks(@tolerance.float_seconds() * F64(@sample_rate))
-  fraction(target) == 0 and (i128(target) - middle).abs() <= tolerance
-}
-
-fn checked_delay(tap: Size, samples: F64, longest: Delay) -> Delay fails Problem {
-  delay = from_samples(samples) else fail :delay_out_of_range(tap)
-  if delay > longest { fail :delay_out_of_range(tap) }
-  delay
-}
-
-// Rounds down. Returns none if the count doesn't fit in an Int.
-fn frames_in(duration: Duration, sample_rate: Int) -> Int? {
-  duration.micros().mul_div(sample_rate, 1_000_000, :floor)
-}
-
-// A deadline that has passed is due at once, and one that's too far off to count never comes.
-fn frames_until(deadline: Duration, sample_rate: Int) -> Countdown {
-  require sample_rate > 0
-
-  if deadline <= 0s { 0 } else { frames_in(deadline, sample_rate) else Int.max_value() }
-}
-
-fn Settings.limits(self) -> Limits fails Problem {
-  require @sample_rate > 0
-  claim succeeds == @has_valid_limits()
-  claim if succeeds { @gives(result) }
-
-  longest = @length_of(@longest_delay, :longest_delay) * one_sample
-
-  // At a million, a tap that's gliding back would stop the sound.
-  if not 0 < @glide_ppm < 1_000_000 { fail :bad_setting(:glide_ppm) }
-  largest_glide = from_duration(@largest_glide, @sample_rate) else fail :bad_setting(:largest_glide)
-  Limits {
-    longest,
-    glide_step: @glide_ppm * one_sample / 1_000_000,
-    largest_glide,
-    fade_length: @length_of(@crossfade, :crossfade),
-  }
-}
-
-// A setting's length in frames, from 1 to max_samples.
-fn Settings.length_of(self, duration: Duration, setting: Setting) -> Size fails Problem {
-  claim succeeds == (1 <= frames_of(duration, @sample_rate) <= max_samples)
-  claim if succeeds { result == frames_of(duration, @sample_rate) }
-
-  frames = frames_in(duration, @sample_rate) else fail :bad_setting(setting)
-  if not 1 <= frames <= max_samples { fail :bad_setting(setting) }
-  frames
 }

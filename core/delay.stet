@@ -1,4 +1,5 @@
-// Delays in fixed point. They're counted in ticks, and a sample is 2^28 ticks long.
+// Converts delays and lengths of time to the line's own units. A length is counted in frames. A
+// delay is in fixed point, and is counted in ticks, of which a sample has 2^28.
 
 must not panic
 
@@ -15,6 +16,9 @@ pub const max_samples = 1 << 24
 pub type Delay = Int where one_sample <= it <= max_samples * one_sample
 
 pub type Fraction = Int where 0 <= it < one_sample
+
+// A number of frames until something is due.
+pub type Countdown = Int where 0 <= it
 
 pub fn whole_samples(delay: Delay) -> Size { delay / one_sample }
 
@@ -58,4 +62,16 @@ pub fn from_duration(duration: Duration, sample_rate: Int) -> Size? {
   millionths = try duration.micros().checked_mul(sample_rate)
   if not 0 <= millionths <= max_samples * 1_000_000 { return none }
   millionths / 1_000_000 * one_sample + millionths % 1_000_000 * one_sample / 1_000_000
+}
+
+// Rounds down. Returns none if the count doesn't fit in an Int.
+pub fn frames_in(duration: Duration, sample_rate: Int) -> Int? {
+  duration.micros().mul_div(sample_rate, 1_000_000, :floor)
+}
+
+// A deadline that has passed is due at once, and one that's too far off to count never comes.
+pub fn frames_until(deadline: Duration, sample_rate: Int) -> Countdown {
+  require sample_rate > 0
+
+  if deadline <= 0s { 0 } else { frames_in(deadline, sample_rate) else Int.max_value() }
 }

@@ -1,5 +1,5 @@
 // Decides where a tap is in each frame. It never touches the sound.
-import ./delay { Delay, max_samples, one_sample, whole_samples }
+import ./delay { Countdown, Delay, max_samples, one_sample, whole_samples }
 import ../rules/motion { Pace, Scene, TapState }
 import ../rules/sound { faded, sound_at }
 import ../rules/stretches { crossfading, gliding, holding, quiet_takes_its_time }
@@ -7,7 +7,6 @@ import ../rules/passages { holds_runs }
 
 pub type GlideStep = Int where 0 < it < one_sample
 pub type FadeLength = Int where 1 <= it <= max_samples
-pub type Countdown = Int where 0 <= it
 
 // A stretch is never empty, so a loop over stretches ends.
 pub type StretchLength = Size where it > 0

@@ -2,6 +2,15 @@
 
 part of towerdelay
 
+import ./motion { Pace, Scene, is_in_range }
+import ./promises {
+  early_fades_stay_quiet, fades_quietly, is_busy, large_corrections_wait, resting_is_exact,
+  small_corrections_glide, time_passes,
+}
+import ./sound { holds_newest }
+import ./stretches { crossfading }
+import ./units { frames_of, is_near, ticks_of, ticks_per_sample }
+
 // The ranges that a line accepts.
 spec fn Settings.is_valid(self) -> Bool {
   @has_valid_limits()

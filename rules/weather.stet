@@ -2,6 +2,8 @@
 
 part of towerdelay
 
+import ../core/median { is_median, median }
+
 spec fn Reading.is_valid(self) -> Bool {
   -90.0 <= @celsius <= 60.0
     and 0.0 <= @humidity <= 100.0

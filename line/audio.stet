@@ -1,0 +1,105 @@
+// The audio loop, which writes the mix into the ring and plays each tap from it.
+
+part of towerdelay
+
+import ../core/playback { chunk_frames, reach }
+import ../rules/blocks { later_sound_is_unread, parts_join }
+import ../rules/passages { holds_runs }
+
+// Plays the chunk that begins at frame `start` of a block.
+fn DelayLine.process_chunk(
+  edit self,
+  chunk: [i32],
+  start: Size,
+  block_size: Size,
+  edit out: [i32],
+) {
+  require chunk.size <= chunk_frames and start + chunk.size <= block_size
+  proved require out.size == @taps.size * block_size
+  spec end = start + chunk.size
+  spec scene = (old self).scene(chunk)
+  claim @show == old @show + chunk and @settings == old @settings and @taps.size == old @taps.size
+  claim every index, before in old @taps {
+    before.state()
+      .performs(scene, channel(out, index, block_size)[start..end], @taps[index].state())
+  }
+
+  claim every index in 0..@taps.size {
+    every k in 0..start {
+      out[index * block_size + k] == (old out)[index * block_size + k]
+    }
+  }
+
+  @sound.write(chunk)
+  @quiet.listen(chunk)
+  @show = proof_only(@show + chunk)
+  for current in 0..@taps.size {
+    at = current * block_size + start
+    edit part = out[at..at + chunk.size]
+    play(
+      edit @taps[current],
+      @limits,
+      @sound.recent(),
+      @quiet.recent(),
+      edit part,
+      proof_only(scene),
+    )
+  }
+}
+
+// Plays one tap's part of the chunk that has just been written to the end of `sound`.
+fn play(
+  edit tap: Tap,
+  limits: Limits,
+  sound: [i32],
+  quiet_runs: [i32],
+  edit out: [i32],
+  scene: ProofOnly<Scene>,
+) {
+  require out.size <= chunk_frames
+  require sound.size == quiet_runs.size == ring_size(limits)
+  proved require tap.stays_within(limits.longest) and tap.fades_by(limits)
+  proved require limits.keep(scene.pace) and scene.pace.quiet_level >= 0
+  proved require scene.now + out.size == scene.mix.size and holds_newest(sound, scene.mix)
+  proved require holds_runs(quiet_runs, scene.mix, scene.mix.size - 1, scene.pace.quiet_level)
+  claim tap.stays_within(limits.longest) and tap.fades_by(limits)
+  claim (old tap).state().performs(scene, out, tap.state())
+
+  var done: Size = 0
+  while done < out.size {
+    invariant tap.stays_within(limits.longest) and tap.fades_by(limits)
+    invariant (old tap).state().performs(scene, out[..done], tap.state())
+    decreases out.size - done
+
+    spec middle = tap.state()
+    spec earlier = out[..done]
+    left = out.size - done
+    stretch = tap.advance(
+      left,
+      limits,
+      quiet_runs[..quiet_runs.size - left + 1],
+      proof_only(scene.later(done)),
+    )
+    end = done + stretch.frames()
+    history = sound[..sound.size - (out.size - end)]
+    match stretch {
+      :steady(_, delay) => playback.steady(history, delay, edit out[done..end])
+      :glide(_, from, step) => playback.glide(history, from, step, edit out[done..end])
+      :crossfade(_, fade, to) => playback.crossfade(history, fade, to, edit out[done..end])
+    }
+
+    prove every k in 0..end - done {
+      out[done + k] == stretch.sound(k, scene.mix, scene.now + done + k)
+    }
+
+    prove out[..end][..done] == earlier
+    prove middle.performs(scene.later(done), out[..end][done..], tap.state())
+    proof parts_join((old tap).state(), scene, out[..end], done, middle, tap.state())
+    done = end
+  }
+}
+
+// A near tower's quiet passage can begin up to a crossfade further back than any tap reads, and a
+// new quiet level has to judge all of it. With a chunk to spare, writing one never overwrites what
+// a tap is about to need.
+fn ring_size(limits: Limits) -> Size { reach(limits.longest) + limits.fade_length + chunk_frames }

@@ -1,0 +1,45 @@
+// Checks what a caller passes in, and converts it to the line's own units.
+
+part of towerdelay
+
+fn Settings.limits(self) -> Limits fails Problem {
+  require @sample_rate > 0
+  claim succeeds == @has_valid_limits()
+  claim if succeeds { @gives(result) }
+
+  longest = @length_of(@longest_delay, :longest_delay) * one_sample
+
+  // At a million, a tap that's gliding back would stop the sound.
+  if not 0 < @glide_ppm < 1_000_000 { fail :bad_setting(:glide_ppm) }
+  largest_glide = from_duration(@largest_glide, @sample_rate) else fail :bad_setting(:largest_glide)
+  Limits {
+    longest,
+    glide_step: @glide_ppm * one_sample / 1_000_000,
+    largest_glide,
+    fade_length: @length_of(@crossfade, :crossfade),
+  }
+}
+
+// A setting's length in frames, from 1 to max_samples.
+fn Settings.length_of(self, duration: Duration, setting: Setting) -> Size fails Problem {
+  claim succeeds == (1 <= frames_of(duration, @sample_rate) <= max_samples)
+  claim if succeeds { result == frames_of(duration, @sample_rate) }
+
+  frames = frames_in(duration, @sample_rate) else fail :bad_setting(setting)
+  if not 1 <= frames <= max_samples { fail :bad_setting(setting) }
+  frames
+}
+
+fn checked_delay(tap: Size, samples: F64, longest: Delay) -> Delay fails Problem {
+  delay = from_samples(samples) else fail :delay_out_of_range(tap)
+  if delay > longest { fail :delay_out_of_range(tap) }
+  delay
+}
+
+fn Reading.checked_air(self) -> Air fails Problem {
+  if not -90.0 <= @celsius <= 60.0 { fail :bad_temperature }
+  if not 0.0 <= @humidity <= 100.0 { fail :bad_humidity }
+  if not 0.0 <= @wind_speed <= 40.0 { fail :bad_wind_speed }
+  if not 0.0 <= @wind_bearing <= 360.0 { fail :bad_wind_bearing }
+  Air(@celsius, @humidity, @wind_speed, @wind_bearing)
+}

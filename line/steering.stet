@@ -1,0 +1,27 @@
+// Works out where each tap belongs, and sends it there.
+
+part of towerdelay
+
+fn Tower.samples_late(self, tap: Size, meters_per_second: F64, sample_rate: Int) -> F64
+    fails Problem {
+  if not @meters >= 0.0 { fail :bad_distance(tap) }
+  @samples_at(meters_per_second, sample_rate)
+}
+
+fn Tower.samples_at(self, meters_per_second: F64, sample_rate: Int) -> F64 {
+  (@meters / meters_per_second + @offset.float_seconds()) * F64(sample_rate)
+}
+
+// This is in ticks, and may be out of range.
+fn Settings.middle_delay(self, tower: Tower, memory: Memory) -> Int {
+  require memory.recent().size > 0
+  claim result == @middle_of(tower, memory.recent())
+
+  heading = Heading(tower.bearing)
+  memory.middle(weather => to_ticks(tower.samples_at(weather.speed_toward(heading), @sample_rate)))
+}
+
+fn Settings.tolerates(self, target: Delay, middle: Int) -> Bool {
+  tolerance = to_ticks(@tolerance.float_seconds() * F64(@sample_rate))
+  fraction(target) == 0 and (i128(target) - middle).abs() <= tolerance
+}
