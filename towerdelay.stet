@@ -13,7 +13,7 @@ must not panic
 
 import ./core/air { Air, Heading }
 import ./core/delay {
-  Delay, fraction, frames_in, frames_until, from_duration, from_samples, max_samples, nearest_whole,
+  Delay, frames_in, frames_until, from_duration, from_samples, max_samples, nearest_whole,
   one_sample, to_samples, to_ticks,
 }
 import ./core/memory as memories { Memory, is_sudden }
@@ -150,12 +150,7 @@ pub fn DelayLine.new(delays: [F64], settings: Settings = Settings {}) -> DelayLi
     are_placed(result.taps, delays) and result.memory.recent().size == 0
   }
 
-  if settings.sample_rate < 1 { fail :bad_setting(:sample_rate) }
-  limits = settings.limits()
-  if settings.quiet_level < 0 { fail :bad_setting(:quiet_level) }
-  readings = memories.Capacity.of(settings.memory) else fail :bad_setting(:memory)
-  if settings.tolerance < 0s { fail :bad_setting(:tolerance) }
-
+  limits = settings.checked_limits()
   var placed = List<Tap>()
   for tap, samples in delays {
     placed.push(Tap(checked_delay(tap, samples, limits.longest)))
@@ -168,7 +163,7 @@ pub fn DelayLine.new(delays: [F64], settings: Settings = Settings {}) -> DelayLi
     sound: Ring(capacity, 0),
     quiet: QuietRuns(capacity, settings.quiet_level),
     taps: placed,
-    memory: Memory(readings),
+    memory: Memory(settings.memory),
   }
 }
 
@@ -392,7 +387,7 @@ pub fn DelayLine.follow(
 
     middle = @settings.middle_delay(tower, @memory)
     if nearest_whole(middle) is some(target) and target <= @limits.longest {
-      if @memory.is_full() and not @settings.tolerates(@taps[tap].target, middle) {
+      if @memory.is_full() and not @taps[tap].is_close_to(middle, @limits) {
         @taps[tap].aim(target, frames_until(deadline, @settings.sample_rate), @limits)
       }
     } else if first_misfit is none {

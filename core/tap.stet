@@ -1,5 +1,5 @@
 // Decides where a tap is in each frame. It never touches the sound.
-import ./delay { Countdown, Delay, max_samples, one_sample, whole_samples }
+import ./delay { Countdown, Delay, fraction, max_samples, one_sample, whole_samples }
 import ../rules/motion { Pace, Scene, TapState }
 import ../rules/sound { faded, sound_at }
 import ../rules/stretches { crossfading, gliding, holding, quiet_takes_its_time }
@@ -24,6 +24,9 @@ pub data Limits {
 
   // The frames in a crossfade that isn't shortened.
   fade_length: FadeLength,
+
+  // A target on a whole sample may be this many ticks from where the weather puts it.
+  tolerance: Int,
 }
 
 pub type Motion = steady | gliding | waiting | crossfading
@@ -63,6 +66,11 @@ pub fn Tap.motion(self, limits: Limits) -> Motion {
 }
 
 fn Tap.is_far(self, limits: Limits) -> Bool { (@target - @delay).abs() > limits.largest_glide }
+
+// Whether the target is good enough for this ideal delay, which is in ticks.
+pub fn Tap.is_close_to(self, ideal: Int, limits: Limits) -> Bool {
+  fraction(@target) == 0 and (i128(@target) - ideal).abs() <= limits.tolerance
+}
 
 // A correction that's already waiting keeps its deadline if that's sooner. Otherwise a thermometer
 // that reports every second would put it off forever.

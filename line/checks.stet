@@ -2,26 +2,32 @@
 
 part of towerdelay
 
-fn Settings.limits(self) -> Limits fails Problem {
-  require @sample_rate > 0
-  claim succeeds == @has_valid_limits()
+// Checks every setting, in the order that they're declared.
+fn Settings.checked_limits(self) -> Limits fails Problem {
+  claim succeeds == @is_valid()
   claim if succeeds { @gives(result) }
 
-  longest = @length_of(@longest_delay, :longest_delay) * one_sample
+  if @sample_rate < 1 { fail :bad_setting(:sample_rate) }
+  longest = @checked_frames(@longest_delay, :longest_delay) * one_sample
 
   // At a million, a tap that's gliding back would stop the sound.
   if not 0 < @glide_ppm < 1_000_000 { fail :bad_setting(:glide_ppm) }
   largest_glide = from_duration(@largest_glide, @sample_rate) else fail :bad_setting(:largest_glide)
+  fade_length = @checked_frames(@crossfade, :crossfade)
+  if @quiet_level < 0 { fail :bad_setting(:quiet_level) }
+  if memories.Capacity.of(@memory) is none { fail :bad_setting(:memory) }
+  if @tolerance < 0s { fail :bad_setting(:tolerance) }
   Limits {
     longest,
     glide_step: @glide_ppm * one_sample / 1_000_000,
     largest_glide,
-    fade_length: @length_of(@crossfade, :crossfade),
+    fade_length,
+    tolerance: to_ticks(@tolerance.float_seconds() * F64(@sample_rate)),
   }
 }
 
 // A setting's length in frames, from 1 to max_samples.
-fn Settings.length_of(self, duration: Duration, setting: Setting) -> Size fails Problem {
+fn Settings.checked_frames(self, duration: Duration, setting: Setting) -> Size fails Problem {
   claim succeeds == (1 <= frames_of(duration, @sample_rate) <= max_samples)
   claim if succeeds { result == frames_of(duration, @sample_rate) }
 

@@ -20,8 +20,3 @@ fn Settings.middle_delay(self, tower: Tower, memory: Memory) -> Int {
   heading = Heading(tower.bearing)
   memory.middle(weather => to_ticks(tower.samples_at(weather.speed_toward(heading), @sample_rate)))
 }
-
-fn Settings.tolerates(self, target: Delay, middle: Int) -> Bool {
-  tolerance = to_ticks(@tolerance.float_seconds() * F64(@sample_rate))
-  fraction(target) == 0 and (i128(target) - middle).abs() <= tolerance
-}

@@ -13,19 +13,15 @@ import ./units { frames_of, is_near, ticks_of, ticks_per_sample }
 
 // The ranges that a line accepts.
 spec fn Settings.is_valid(self) -> Bool {
-  @has_valid_limits()
-    and @quiet_level >= 0
-    and 1 <= @memory <= 255
-    and @memory % 2 == 1
-    and @tolerance >= 0s
-}
-
-spec fn Settings.has_valid_limits(self) -> Bool {
   @sample_rate >= 1
     and 1 <= frames_of(@longest_delay, @sample_rate) <= 1 << 24
     and 1 <= @glide_ppm <= 999_999
     and 0 <= ticks_of(@largest_glide, @sample_rate) <= ticks_per_sample << 24
     and 1 <= frames_of(@crossfade, @sample_rate) <= 1 << 24
+    and @quiet_level >= 0
+    and 1 <= @memory <= 255
+    and @memory % 2 == 1
+    and @tolerance >= 0s
 }
 
 spec fn Settings.pace(self) -> Pace {
@@ -45,6 +41,7 @@ spec fn DelayLine.scene(self, block: [i32]) -> Scene {
 spec fn Settings.gives(self, limits: Limits) -> Bool {
   limits.longest == frames_of(@longest_delay, @sample_rate) * ticks_per_sample
     and limits.keep(@pace())
+    and limits.tolerance == @tolerance_ticks()
 }
 
 spec fn Settings.has_room_for(self, samples: F64) -> Bool {
