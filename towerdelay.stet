@@ -11,7 +11,7 @@ part rules/laws, rules/line, rules/weather
 // A panic would silence the show. This also proves that every read is inside the ring.
 must not panic
 
-import ./core/air { Air, Heading }
+import ./core/air { Air, Celsius, Heading, speed_of_sound }
 import ./core/delay {
   Delay, frames_in, frames_until, from_duration, from_samples, max_samples, nearest_whole,
   one_sample, to_samples, to_ticks,
@@ -181,10 +181,11 @@ pub fn DelayLine.for_towers(
       and are_placed(result.taps, towers.map(tower => settings.delay_for(tower, celsius)))
   }
 
-  speed = air.speed_of_sound(celsius) else fail :bad_temperature
+  speed = speed_of_sound(checked_temperature(celsius))
   var delays = List<F64>()
   for tap, tower in towers {
-    delays.push(tower.samples_late(tap, speed, settings.sample_rate))
+    tower.check_distance(tap)
+    delays.push(tower.samples_late(speed, settings.sample_rate))
   }
 
   DelayLine(delays, settings)
@@ -272,9 +273,10 @@ pub fn DelayLine.align(
     }
   }
 
-  speed = air.speed_of_sound(celsius) else fail :bad_temperature
+  speed = speed_of_sound(checked_temperature(celsius))
   for tap, tower in towers {
-    _ = checked_delay(tap, tower.samples_late(tap, speed, @settings.sample_rate), @limits.longest)
+    tower.check_distance(tap)
+    _ = checked_delay(tap, tower.samples_late(speed, @settings.sample_rate), @limits.longest)
   }
 
   for tap, tower in towers {
@@ -288,7 +290,7 @@ pub fn DelayLine.align(
       )
     }
 
-    @move(tap, tower.samples_late(tap, speed, @settings.sample_rate), deadline)
+    @move(tap, tower.samples_late(speed, @settings.sample_rate), deadline)
   }
 }
 
@@ -356,7 +358,7 @@ pub fn DelayLine.follow(
   for tap, tower in towers {
     invariant every earlier in towers[..tap] { earlier.is_valid() }
 
-    if not tower.meters >= 0.0 { fail :bad_distance(tap) }
+    tower.check_distance(tap)
     if not 0.0 <= tower.bearing <= 360.0 { fail :bad_bearing(tap) }
   }
 

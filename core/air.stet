@@ -3,20 +3,16 @@
 const zero_celsius_in_kelvin = 273.15
 const meters_per_second_at_zero_celsius = 331.3
 
+// A temperature beyond any that has been recorded outdoors comes from a broken sensor, or one that
+// reads in Fahrenheit, and would put every tower out of time.
+pub type Celsius = F64 where -90.0 <= it <= 60.0
+
 // The speed of sound in dry, still air, in meters per second.
-//
-// Returns none for a temperature beyond any that has been recorded outdoors. That comes from a
-// broken sensor or one that reads in Fahrenheit, and would put every tower out of time.
-pub fn speed_of_sound(celsius: F64) -> F64? {
-  claim (result is not none) == (-90.0 <= celsius <= 60.0)
-
+pub fn speed_of_sound(celsius: Celsius) -> F64 {
   // The square of the speed follows the absolute temperature.
-  claim if result is some(speed) {
-    271.0 <= speed <= 366.0
-      and (speed * speed * 273.15 - 331.3 * 331.3 * (celsius + 273.15)).abs() <= 1e-6
-  }
+  claim 271.0 <= result <= 366.0
+    and (result * result * 273.15 - 331.3 * 331.3 * (celsius + 273.15)).abs() <= 1e-6
 
-  if not -90.0 <= celsius <= 60.0 { return none }
   meters_per_second_at_zero_celsius * (1.0 + celsius / zero_celsius_in_kelvin).sqrt()
 }
 
@@ -33,17 +29,14 @@ pub fn Heading.new(bearing: F64) -> Heading {
 pub data Air { celsius: F64, still_speed: F64, wind_speed: F64, wind_from: Heading }
 
 // `humidity` is relative, in percent, and `wind_bearing` is where the wind blows from.
-pub fn Air.new(celsius: F64, humidity: F64, wind_speed: F64, wind_bearing: F64) -> Air {
-  require -90.0 <= celsius <= 60.0
+pub fn Air.new(celsius: Celsius, humidity: F64, wind_speed: F64, wind_bearing: F64) -> Air {
   claim result.celsius == celsius
-
-  dry_speed = speed_of_sound(celsius) else panic("the temperature is in range")
 
   // The share of the air that's water vapor, by the Magnus formula.
   vapor = humidity / 100.0 * 0.00603 * (17.62 * celsius / (243.12 + celsius)).exp()
   Air {
     celsius,
-    still_speed: dry_speed * (1.0 + 0.16 * vapor),
+    still_speed: speed_of_sound(celsius) * (1.0 + 0.16 * vapor),
     wind_speed,
     wind_from: Heading(wind_bearing),
   }

@@ -43,9 +43,19 @@ fn checked_delay(tap: Size, samples: F64, longest: Delay) -> Delay fails Problem
 }
 
 fn Reading.checked_air(self) -> Air fails Problem {
-  if not -90.0 <= @celsius <= 60.0 { fail :bad_temperature }
+  celsius = checked_temperature(@celsius)
   if not 0.0 <= @humidity <= 100.0 { fail :bad_humidity }
   if not 0.0 <= @wind_speed <= 40.0 { fail :bad_wind_speed }
   if not 0.0 <= @wind_bearing <= 360.0 { fail :bad_wind_bearing }
-  Air(@celsius, @humidity, @wind_speed, @wind_bearing)
+  Air(celsius, @humidity, @wind_speed, @wind_bearing)
+}
+
+fn checked_temperature(celsius: F64) -> Celsius fails Problem {
+  claim succeeds == (-90.0 <= celsius <= 60.0)
+
+  Celsius.of(celsius) else fail :bad_temperature
+}
+
+fn Tower.check_distance(self, tap: Size) fails Problem {
+  if not @meters >= 0.0 { fail :bad_distance(tap) }
 }

@@ -2,13 +2,8 @@
 
 part of towerdelay
 
-fn Tower.samples_late(self, tap: Size, meters_per_second: F64, sample_rate: Int) -> F64
-    fails Problem {
-  if not @meters >= 0.0 { fail :bad_distance(tap) }
-  @samples_at(meters_per_second, sample_rate)
-}
-
-fn Tower.samples_at(self, meters_per_second: F64, sample_rate: Int) -> F64 {
+// The tower's delay if sound goes this fast. It may be out of range.
+fn Tower.samples_late(self, meters_per_second: F64, sample_rate: Int) -> F64 {
   (@meters / meters_per_second + @offset.float_seconds()) * F64(sample_rate)
 }
 
@@ -18,5 +13,7 @@ fn Settings.middle_delay(self, tower: Tower, memory: Memory) -> Int {
   claim result == @middle_of(tower, memory.recent())
 
   heading = Heading(tower.bearing)
-  memory.middle(weather => to_ticks(tower.samples_at(weather.speed_toward(heading), @sample_rate)))
+  memory.middle(
+    weather => to_ticks(tower.samples_late(weather.speed_toward(heading), @sample_rate))
+  )
 }

@@ -51,7 +51,7 @@ spec fn Settings.has_room_for(self, samples: F64) -> Bool {
 
 // The time that sound takes to reach a tower, plus the tower's offset, in samples.
 spec fn Settings.delay_for(self, tower: Tower, celsius: F64) -> F64 {
-  speed = air.speed_of_sound(celsius) else 0.0
+  speed = if -90.0 <= celsius <= 60.0 { speed_of_sound(celsius) } else { 0.0 }
   (tower.meters / speed + tower.offset.float_seconds()) * F64(@sample_rate)
 }
 
