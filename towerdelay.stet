@@ -153,7 +153,7 @@ pub fn DelayLine.new(delays: [F64], settings: Settings = Settings {}) -> DelayLi
   limits = settings.checked_limits()
   var placed = List<Tap>()
   for tap, samples in delays {
-    placed.push(Tap(checked_delay(tap, samples, limits.longest)))
+    placed.push(Tap(checked_delay(tap, from_samples(samples), limits)))
   }
 
   capacity = ring_size(limits)
@@ -244,8 +244,7 @@ pub fn DelayLine.move(edit self, tap: Size, samples: F64, deadline: Duration = d
   claim identical(self, DelayLine { ..old self, taps: @taps }) and @taps.size == old @taps.size
   claim every other, before in old @taps { other == tap or @taps[other] == before }
 
-  target = checked_delay(tap, samples, @limits.longest)
-  @taps[tap].aim(target, frames_until(deadline, @settings.sample_rate), @limits)
+  @aim(tap, checked_delay(tap, from_samples(samples), @limits), deadline)
 }
 
 // Starts moving each tap to its tower's delay at this air temperature, as `move` does. If any of
@@ -276,7 +275,7 @@ pub fn DelayLine.align(
   speed = speed_of_sound(checked_temperature(celsius))
   for tap, tower in towers {
     tower.check_distance(tap)
-    _ = checked_delay(tap, tower.samples_late(speed, @settings.sample_rate), @limits.longest)
+    _ = checked_delay(tap, from_samples(tower.samples_late(speed, @settings.sample_rate)), @limits)
   }
 
   for tap, tower in towers {
@@ -325,17 +324,7 @@ pub fn DelayLine.follow(
   claim if fails :delay_out_of_range(tap) { @settings.is_first_misfit(tap, towers, remembered) }
   claim identical(self, DelayLine { ..old self, taps: @taps, memory: @memory })
   claim @taps.size == old @taps.size
-  claim if remembered.size < @settings.memory { @taps == old @taps }
-  claim if is_remembered and remembered.size == @settings.memory {
-    every tap, tower in towers {
-      @settings.has_followed(
-        (old @taps)[tap],
-        @taps[tap],
-        @settings.middle_of(tower, remembered),
-        deadline,
-      )
-    }
-  }
+  claim if is_remembered { @has_steered(old @taps, towers, deadline) }
 
   // So no tower that's in range is left out of time, no other is touched, and strays can't send one
   // astray.
@@ -352,58 +341,15 @@ pub fn DelayLine.follow(
 
   claim every tap, tower in towers {
     @taps[tap] == (old @taps)[tap] or @settings.heeds_most(@taps[tap].target, tower, remembered)
-  }
-
-  latest = reading.checked_air()
-  for tap, tower in towers {
-    invariant every earlier in towers[..tap] { earlier.is_valid() }
-
-    tower.check_distance(tap)
-    if not 0.0 <= tower.bearing <= 360.0 { fail :bad_bearing(tap) }
-  }
-
-  if @memory.contradicts(reading.celsius) { fail :failed_sensor }
-
-  @memory.remember(latest)
-  prove identical(@memory.recent(), remembered)
-  var first_misfit: Size? = none
-  for tap, tower in towers {
-    invariant if first_misfit is some(first) {
-      @settings.is_first_misfit(first, towers, remembered)
-    } else {
-      @settings.all_fit(towers[..tap], remembered)
-    }
-
-    invariant if remembered.size < @settings.memory { @taps == old @taps }
-    invariant every later in tap..towers.size { @taps[later] == (old @taps)[later] }
-    invariant if remembered.size == @settings.memory {
-      every earlier in 0..tap {
-        @settings.has_followed(
-          (old @taps)[earlier],
-          @taps[earlier],
-          @settings.middle_of(towers[earlier], remembered),
-          deadline,
-        )
-      }
-    }
-
-    middle = @settings.middle_delay(tower, @memory)
-    if nearest_whole(middle) is some(target) and target <= @limits.longest {
-      if @memory.is_full() and not @taps[tap].is_close_to(middle, @limits) {
-        @taps[tap].aim(target, frames_until(deadline, @settings.sample_rate), @limits)
-      }
-    } else if first_misfit is none {
-      first_misfit = tap
-    }
-  }
-
-  prove every tap, tower in towers {
-    @taps[tap] == (old @taps)[tap] or @settings.heeds_most(@taps[tap].target, tower, remembered)
   } by {
     strays_are_outvoted(@settings, tower, remembered)
   }
 
-  if first_misfit is some(tap) { fail :delay_out_of_range(tap) }
+  latest = reading.checked_air()
+  check_towers(towers)
+  if @memory.contradicts(reading.celsius) { fail :failed_sensor }
+  @memory.remember(latest)
+  if @steer_all(towers, deadline) is some(misfit) { fail :delay_out_of_range(misfit) }
 }
 
 // Empties the memory of readings, and moves nothing. Call it if the air has really changed by more

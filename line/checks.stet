@@ -36,9 +36,10 @@ fn Settings.checked_frames(self, duration: Duration, setting: Setting) -> Size f
   frames
 }
 
-fn checked_delay(tap: Size, samples: F64, longest: Delay) -> Delay fails Problem {
-  delay = from_samples(samples) else fail :delay_out_of_range(tap)
-  if delay > longest { fail :delay_out_of_range(tap) }
+// `asked` is none if no ring could hold it.
+fn checked_delay(tap: Size, asked: Delay?, limits: Limits) -> Delay fails Problem {
+  delay = asked else fail :delay_out_of_range(tap)
+  if delay > limits.longest { fail :delay_out_of_range(tap) }
   delay
 }
 
@@ -54,6 +55,16 @@ fn checked_temperature(celsius: F64) -> Celsius fails Problem {
   claim succeeds == (-90.0 <= celsius <= 60.0)
 
   Celsius.of(celsius) else fail :bad_temperature
+}
+
+// Only `follow` calls this, since the other calls don't look at a bearing.
+fn check_towers(towers: [Tower]) fails Problem {
+  for tap, tower in towers {
+    invariant every earlier in towers[..tap] { earlier.is_valid() }
+
+    tower.check_distance(tap)
+    if not 0.0 <= tower.bearing <= 360.0 { fail :bad_bearing(tap) }
+  }
 }
 
 fn Tower.check_distance(self, tap: Size) fails Problem {

@@ -56,6 +56,15 @@ spec fn Settings.is_first_misfit(self, tap: Int, towers: [Tower], remembered: [A
     and @all_fit(towers[..tap], remembered)
 }
 
+// `tap` is the first whose middle delay doesn't fit, or none if they all do.
+spec fn Settings.names_first_misfit(self, tap: Int?, towers: [Tower], remembered: [Air]) -> Bool {
+  if tap is some(first) {
+    @is_first_misfit(first, towers, remembered)
+  } else {
+    @all_fit(towers, remembered)
+  }
+}
+
 spec fn Settings.tolerance_ticks(self) -> Int {
   to_ticks(@tolerance.float_seconds() * F64(@sample_rate))
 }
@@ -76,6 +85,20 @@ spec fn Settings.has_followed(
   } else {
     after.state() == before.state()
       .aimed(rounded(middle) * ticks_per_sample, frames_of(deadline, @sample_rate), @pace())
+  }
+}
+
+// If the memory is full, the first taps have followed it, one for each of these towers. Every other
+// tap is as it was.
+spec fn DelayLine.has_steered(self, before: [Tap], towers: [Tower], deadline: Duration) -> Bool {
+  remembered = @memory.recent()
+  @taps.size == before.size and every index, tap in @taps {
+    if index < towers.size and remembered.size == @settings.memory {
+      middle = @settings.middle_of(towers[index], remembered)
+      @settings.has_followed(before[index], tap, middle, deadline)
+    } else {
+      tap == before[index]
+    }
   }
 }
 
