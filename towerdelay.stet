@@ -6,7 +6,7 @@
 pub module
 
 part line/audio, line/checks, line/steering
-part rules/laws, rules/line, rules/weather
+part rules/chunks, rules/laws, rules/line, rules/weather
 
 // A panic would silence the show. This also proves that every read is inside the ring.
 must not panic
@@ -403,70 +403,26 @@ pub fn DelayLine.process(edit self, mix: [i32], edit out: [i32]) {
   // The ring moves on by just this block.
   spec heard = (old self).sound.recent() + mix
   claim @sound.recent() == heard[mix.size..] and @show == old @show + mix
-
-  claim @taps.size == old @taps.size
-  claim every index, before in old @taps {
-    is_exact(before, @taps[index], channel(out, index, mix.size), heard)
-  }
-
-  // Every tap moves, and plays each sample, just as rules/motion.stet says. None of the
-  // crossfades in that meets the music, unless its deadline has come.
-  spec scene = (old self).scene(mix)
   claim @settings == old @settings and identical(@memory, old @memory)
+  claim @taps.size == old @taps.size
+
+  // Every tap moves, and plays each sample, just as rules/motion.stet says.
+  spec scene = (old self).scene(mix)
   claim every index, before in old @taps {
     before.state().performs(scene, channel(out, index, mix.size), @taps[index].state())
-      and fades_quietly(before.state(), scene, mix.size)
   }
 
-  // So every tap keeps to the caller's glide limit, to its deadline, and to its crossfade's length.
+  // These promises follow from that, and would catch a slip in those rules.
   claim every index, before in old @taps {
-    @settings.keeps_glide_limit(before, @taps[index], mix.size)
-      and @settings.keeps_deadline(before, @taps[index], scene, mix.size)
-      and keeps_its_fade(before, @taps[index], mix.size)
-  }
-
-  var start: Size = 0
-  while start < mix.size {
-    invariant @show == old @show + mix[..start] and @settings == old @settings
-    invariant every index, before in old @taps {
-      before.state().performs(scene, channel(out, index, mix.size)[..start], @taps[index].state())
-    }
-
-    end = min(start + chunk_frames, mix.size)
-    spec middle = @taps
-    spec earlier = out
-    spec part = @scene(mix[start..end])
-    @process_chunk(mix[start..end], start, mix.size, edit out)
-    prove Scene { ..part, mix: part.mix + mix[end..] } == scene.later(start)
-    prove every index, before in old @taps {
-      before.state().performs(scene, channel(out, index, mix.size)[..end], @taps[index].state())
-    } by {
-      played = channel(out, index, mix.size)[..end]
-      later_sound_is_unread(middle[index].state(), part, mix[end..], end - start)
-      prove played[..start] == channel(earlier, index, mix.size)[..start]
-      prove played[start..] == channel(out, index, mix.size)[start..end]
-      parts_join(before.state(), scene, played, start, middle[index].state(), @taps[index].state())
-    }
-
-    start = end
-  }
-
-  prove every index, before in old @taps {
-    @settings.keeps_glide_limit(before, @taps[index], mix.size)
+    is_exact(before, @taps[index], channel(out, index, mix.size), heard)
+      and fades_quietly(before.state(), scene, mix.size)
+      and @settings.keeps_glide_limit(before, @taps[index], mix.size)
       and @settings.keeps_deadline(before, @taps[index], scene, mix.size)
       and keeps_its_fade(before, @taps[index], mix.size)
   } by {
+    rules_keep_sound(before, @taps[index], scene, channel(out, index, mix.size), heard)
     rules_keep_limits(@settings, before, @taps[index], scene, mix.size)
   }
 
-  prove every before in old @taps { fades_quietly(before.state(), scene, mix.size) } by {
-    early_fades_stay_quiet(before.state(), scene, mix.size)
-  }
-
-  prove holds_newest(heard, @show)
-  prove every index, before in old @taps {
-    is_exact(before, @taps[index], channel(out, index, mix.size), heard)
-  } by {
-    resting_is_exact(before.state(), scene, channel(out, index, mix.size), @taps[index].state())
-  }
+  @play_block(mix, edit out)
 }

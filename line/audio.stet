@@ -3,40 +3,40 @@
 part of towerdelay
 
 import ../core/playback { chunk_frames, reach }
-import ../rules/blocks { later_sound_is_unread, parts_join }
 import ../rules/passages { holds_runs }
 
+// Plays a block a chunk at a time, since the ring has just one chunk to spare.
+fn DelayLine.play_block(edit self, mix: [i32], edit out: [i32]) {
+  proved require out.size == @taps.size * mix.size
+  claim @has_played(old self, mix, out, mix.size)
+
+  var start: Size = 0
+  while start < mix.size {
+    invariant @has_played(old self, mix, out, start)
+
+    end = min(start + chunk_frames, mix.size)
+    spec at_cut = self
+    spec out_at_cut = out
+    @play_chunk(mix[start..end], start, mix.size, edit out)
+    proof chunk_carries_on(old self, at_cut, self, mix, out_at_cut, out, start, end)
+    start = end
+  }
+}
+
 // Plays the chunk that begins at frame `start` of a block.
-fn DelayLine.process_chunk(
-  edit self,
-  chunk: [i32],
-  start: Size,
-  block_size: Size,
-  edit out: [i32],
-) {
+fn DelayLine.play_chunk(edit self, chunk: [i32], start: Size, block_size: Size, edit out: [i32]) {
   require chunk.size <= chunk_frames and start + chunk.size <= block_size
   proved require out.size == @taps.size * block_size
-  spec end = start + chunk.size
-  spec scene = (old self).scene(chunk)
-  claim @show == old @show + chunk and @settings == old @settings and @taps.size == old @taps.size
-  claim every index, before in old @taps {
-    before.state()
-      .performs(scene, channel(out, index, block_size)[start..end], @taps[index].state())
-  }
+  claim @has_played_chunk(old self, chunk, start, block_size, old out, out)
 
-  claim every index in 0..@taps.size {
-    every k in 0..start {
-      out[index * block_size + k] == (old out)[index * block_size + k]
-    }
-  }
-
+  spec scene = @scene(chunk)
   @sound.write(chunk)
   @quiet.listen(chunk)
   @show = proof_only(@show + chunk)
   for current in 0..@taps.size {
     at = current * block_size + start
     edit part = out[at..at + chunk.size]
-    play(
+    play_tap(
       edit @taps[current],
       @limits,
       @sound.recent(),
@@ -48,7 +48,7 @@ fn DelayLine.process_chunk(
 }
 
 // Plays one tap's part of the chunk that has just been written to the end of `sound`.
-fn play(
+fn play_tap(
   edit tap: Tap,
   limits: Limits,
   sound: [i32],

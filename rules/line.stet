@@ -151,6 +151,17 @@ spec fn is_exact(before: Tap, after: Tap, played: [i32], sound: [i32]) -> Bool {
   }
 }
 
+proof fn rules_keep_sound(before: Tap, after: Tap, scene: Scene, played: [i32], sound: [i32]) {
+  require is_in_range(before.state(), scene)
+    and before.state().performs(scene, played, after.state())
+  require scene.now + played.size == scene.mix.size and holds_newest(sound, scene.mix)
+  require played.size + before.delay / ticks_per_sample <= sound.size
+  claim is_exact(before, after, played, sound) and fades_quietly(before.state(), scene, played.size)
+
+  resting_is_exact(before.state(), scene, played, after.state())
+  early_fades_stay_quiet(before.state(), scene, played.size)
+}
+
 spec fn are_placed(placed: [Tap], delays: [F64]) -> Bool {
   placed.size == delays.size and every index, tap in placed {
     tap.delay == from_samples(delays[index])
@@ -158,9 +169,4 @@ spec fn are_placed(placed: [Tap], delays: [F64]) -> Bool {
       and tap.fade is none
       and tap.due_in == 0
   }
-}
-
-// One tap's part of the output.
-spec fn channel(out: [i32], tap: Int, block_size: Int) -> [i32] {
-  out[tap * block_size..tap * block_size + block_size]
 }

@@ -1,0 +1,78 @@
+// The terms and the lemma that the audio loop needs, to play a block as a run of chunks.
+
+part of towerdelay
+
+import ./blocks { later_sound_is_unread, parts_join }
+
+// One tap's part of the output.
+spec fn channel(out: [i32], tap: Int, block_size: Int) -> [i32] {
+  out[tap * block_size..tap * block_size + block_size]
+}
+
+// Since it was `first`, the line has played this many frames of the block into `out`.
+spec fn DelayLine.has_played(self, first: DelayLine, mix: [i32], out: [i32], frames: Int) -> Bool {
+  @has_heard(first, mix[..frames]) and every index, before in first.taps {
+    before.state()
+      .performs(first.scene(mix), channel(out, index, mix.size)[..frames], @taps[index].state())
+  }
+}
+
+// Since it was `first`, the line has played one chunk into `out`, from the block's frame `start`.
+// Each tap's earlier frames are as they were in `earlier`.
+spec fn DelayLine.has_played_chunk(
+  self,
+  first: DelayLine,
+  chunk: [i32],
+  start: Int,
+  block_size: Int,
+  earlier: [i32],
+  out: [i32],
+) -> Bool {
+  @has_heard(first, chunk) and every index, before in first.taps {
+    played = channel(out, index, block_size)[start..start + chunk.size]
+    before.state().performs(first.scene(chunk), played, @taps[index].state())
+      and every k in 0..start {
+        out[index * block_size + k] == earlier[index * block_size + k]
+      }
+  }
+}
+
+spec fn DelayLine.has_heard(self, first: DelayLine, sound: [i32]) -> Bool {
+  @show == first.show + sound and @settings == first.settings and @taps.size == first.taps.size
+}
+
+// Playing a block up to `cut`, and then a chunk up to `end`, is playing it up to `end`.
+proof fn chunk_carries_on(
+  first: DelayLine,
+  at_cut: DelayLine,
+  last: DelayLine,
+  mix: [i32],
+  out_at_cut: [i32],
+  out: [i32],
+  cut: Int,
+  end: Int,
+) {
+  require 0 <= cut <= end <= mix.size and out.size == out_at_cut.size == first.taps.size * mix.size
+  require at_cut.has_played(first, mix, out_at_cut, cut)
+  require last.has_played_chunk(at_cut, mix[cut..end], cut, mix.size, out_at_cut, out)
+  claim last.has_played(first, mix, out, end)
+
+  (scene, part) = (first.scene(mix), at_cut.scene(mix[cut..end]))
+  prove Scene { ..part, mix: part.mix + mix[end..] } == scene.later(cut)
+  prove every index, before in first.taps {
+    before.state().performs(scene, channel(out, index, mix.size)[..end], last.taps[index].state())
+  } by {
+    played = channel(out, index, mix.size)[..end]
+    later_sound_is_unread(at_cut.taps[index].state(), part, mix[end..], end - cut)
+    prove played[..cut] == channel(out_at_cut, index, mix.size)[..cut]
+    prove played[cut..] == channel(out, index, mix.size)[cut..end]
+    parts_join(
+      before.state(),
+      scene,
+      played,
+      cut,
+      at_cut.taps[index].state(),
+      last.taps[index].state(),
+    )
+  }
+}
