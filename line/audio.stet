@@ -27,9 +27,20 @@ fn DelayLine.play_block(edit self, mix: [i32], edit out: [i32]) {
 fn DelayLine.play_chunk(edit self, chunk: [i32], start: Size, block_size: Size, edit out: [i32]) {
   require chunk.size <= chunk_frames and start + chunk.size <= block_size
   proved require out.size == @taps.size * block_size
-  claim @has_played_chunk(old self, chunk, start, block_size, old out, out)
+  spec end = start + chunk.size
+  spec scene = (old self).scene(chunk)
+  claim @has_heard(old self, chunk)
+  claim every index, before in old @taps {
+    before.state()
+      .performs(scene, channel(out, index, block_size)[start..end], @taps[index].state())
+  }
 
-  spec scene = @scene(chunk)
+  claim every index in 0..@taps.size {
+    every k in 0..start {
+      out[index * block_size + k] == (old out)[index * block_size + k]
+    }
+  }
+
   @sound.write(chunk)
   @quiet.listen(chunk)
   @show = proof_only(@show + chunk)

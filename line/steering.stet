@@ -25,6 +25,16 @@ fn DelayLine.steer_all(edit self, towers: [Tower], deadline: Duration) -> Size? 
 // it fails and changes nothing.
 fn DelayLine.steer(edit self, tap: Size, tower: Tower, deadline: Duration) fails Problem {
   require tap < @taps.size and @memory.recent().size > 0
+  spec ideal = (old @settings).middle_of(tower, (old @memory).recent())
+  claim succeeds == @settings.fits(ideal)
+  claim if @memory.recent().size == @settings.memory {
+    @settings.has_followed((old @taps)[tap], @taps[tap], ideal, deadline)
+  } else {
+    @taps == old @taps
+  }
+
+  claim identical(self, DelayLine { ..old self, taps: @taps }) and @taps.size == old @taps.size
+  claim every other, before in old @taps { other == tap or @taps[other] == before }
 
   middle = @settings.middle_delay(tower, @memory)
   target = checked_delay(tap, nearest_whole(middle), @limits)

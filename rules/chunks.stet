@@ -17,26 +17,6 @@ spec fn DelayLine.has_played(self, first: DelayLine, mix: [i32], out: [i32], fra
   }
 }
 
-// Since it was `first`, the line has played one chunk into `out`, from the block's frame `start`.
-// Each tap's earlier frames are as they were in `earlier`.
-spec fn DelayLine.has_played_chunk(
-  self,
-  first: DelayLine,
-  chunk: [i32],
-  start: Int,
-  block_size: Int,
-  earlier: [i32],
-  out: [i32],
-) -> Bool {
-  @has_heard(first, chunk) and every index, before in first.taps {
-    played = channel(out, index, block_size)[start..start + chunk.size]
-    before.state().performs(first.scene(chunk), played, @taps[index].state())
-      and every k in 0..start {
-        out[index * block_size + k] == earlier[index * block_size + k]
-      }
-  }
-}
-
 spec fn DelayLine.has_heard(self, first: DelayLine, sound: [i32]) -> Bool {
   @show == first.show + sound and @settings == first.settings and @taps.size == first.taps.size
 }
@@ -52,12 +32,20 @@ proof fn chunk_carries_on(
   cut: Int,
   end: Int,
 ) {
+  spec scene = first.scene(mix)
+  spec part = at_cut.scene(mix[cut..end])
+
   require 0 <= cut <= end <= mix.size and out.size == out_at_cut.size == first.taps.size * mix.size
-  require at_cut.has_played(first, mix, out_at_cut, cut)
-  require last.has_played_chunk(at_cut, mix[cut..end], cut, mix.size, out_at_cut, out)
+  require at_cut.has_played(first, mix, out_at_cut, cut) and last.has_heard(at_cut, mix[cut..end])
+  require every index, tap in at_cut.taps {
+    tap.state().performs(part, channel(out, index, mix.size)[cut..end], last.taps[index].state())
+      and every k in 0..cut {
+        out[index * mix.size + k] == out_at_cut[index * mix.size + k]
+      }
+  }
+
   claim last.has_played(first, mix, out, end)
 
-  (scene, part) = (first.scene(mix), at_cut.scene(mix[cut..end]))
   prove Scene { ..part, mix: part.mix + mix[end..] } == scene.later(cut)
   prove every index, before in first.taps {
     before.state().performs(scene, channel(out, index, mix.size)[..end], last.taps[index].state())
