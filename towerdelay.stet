@@ -232,13 +232,9 @@ pub fn DelayLine.move(edit self, tap: Size, samples: F64, deadline: Duration = d
   claim never frees
   claim succeeds == (from_samples(samples) is some(asked) and asked <= @limits.longest)
   claim if succeeds {
-    @taps[tap].target == from_samples(samples)
+    @settings.has_aimed((old @taps)[tap], @taps[tap], samples, deadline)
   } else {
     identical(self, old self)
-  }
-
-  claim if succeeds {
-    @settings.has_aimed((old @taps)[tap], @taps[tap], samples, deadline)
   }
 
   claim identical(self, DelayLine { ..old self, taps: @taps }) and @taps.size == old @taps.size

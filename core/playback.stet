@@ -15,12 +15,6 @@ pub fn reach(delay: Delay) -> Size { whole_samples(delay) + 2 }
 // Plays the sound at a constant delay.
 pub fn steady(history: [i32], delay: Delay, edit out: [i32]) {
   require out.size + reach(delay) <= history.size
-  claim if delay % one_sample == 0 {
-    every k in 0..out.size {
-      out[k] == history[history.size - out.size + k - delay / one_sample]
-    }
-  }
-
   claim every k in 0..out.size {
     out[k] == sound_at(history, history.size - out.size + k, delay)
   }

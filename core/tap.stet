@@ -76,7 +76,10 @@ pub fn Tap.is_close_to(self, ideal: Int, limits: Limits) -> Bool {
 // that reports every second would put it off forever.
 pub fn Tap.aim(edit self, target: Delay, deadline: Countdown, limits: Limits) {
   claim @target == target and @delay == old @delay and @fade == old @fade
-  claim @due_in == if (old self).is_large(limits) { min(old @due_in, deadline) } else { deadline }
+
+  // The callers claim `TapState.aimed`, and this guards against a slip in that.
+  spec was_far = (old self).state().gap() > limits.largest_glide
+  claim @due_in == if was_far { min(old @due_in, deadline) } else { deadline }
 
   @due_in = if @is_far(limits) { min(@due_in, deadline) } else { deadline }
   @target = target
@@ -99,16 +102,20 @@ pub fn Tap.advance(
   // here would break an importer's `must not panic`.
   proved require max(@delay, @target) / one_sample + limits.fade_length + 3 <= quiet_runs.size
   spec before = old self
+  spec start = before.state()
   spec is_free = before.fade is none
-  spec may_jump = before.due_in == 0 or before.is_quiet(limits.fade_length, quiet_runs)
 
-  claim 1 <= result.frames() <= frames
-  claim @target == before.target and @due_in == max(before.due_in - result.frames(), 0)
+  // The stretch is just what the rules give, a frame at a time.
+  claim @state() == start.after(scene, result.frames())
+  claim every k in 0..result.frames() {
+    result.sound(k, scene.mix, scene.now + k) == start.after(scene, k).sound(scene.later(k))
+  }
 
-  // A tap never moves away from its target, or past it.
-  claim min(before.delay, @target) <= @delay <= max(before.delay, @target)
+  // The rules don't cover these limits, which the audio loop relies on.
+  claim result.frames() <= frames and @fades_by(limits)
 
-  // What's played takes up where the tap was, and leaves off where it now is.
+  // This guards against a slip in `TapState.sound`. What's played takes up where the tap was, and
+  // leaves off where it now is.
   claim match result {
     :steady(_, delay) => delay == before.delay and delay == @delay and is_free and @fade is none
     :glide(steps, from, step) =>
@@ -123,34 +130,23 @@ pub fn Tap.advance(
       and (if is_free {
         fade.from == before.delay
           and fade.done == 0
-          and fade.length == before.state().next_fade_length(scene.pace)
+          and fade.length == start.next_fade_length(scene.pace)
           and to == @target
       } else {
         before.fade == fade and to == before.delay
       })
   }
 
-  // Small corrections glide, and no others do. No step is over the limit.
-  claim (result is :glide(..))
-    == (is_free and before.delay != @target and not before.is_large(limits))
+  // These guard against a slip in `TapState.entering`. Small corrections glide, and no others do,
+  // with no step over the limit. A crossfade begins just when a large one is due or finds quiet.
+  spec is_large = start.is_large(scene.pace)
+  claim (result is :glide(..)) == (is_free and start.gap() > 0 and not is_large)
   claim if result is :glide(_, _, step) { 0 < step.abs() <= limits.glide_step }
-
-  // A crossfade begins just when a large correction is due or finds quiet, and no wait runs past
-  // the deadline.
   claim if is_free {
-    (result is :crossfade(..)) == (before.is_large(limits) and may_jump)
+    (result is :crossfade(..)) == (is_large and (start.due_in == 0 or start.finds_quiet(scene)))
   }
 
-  claim if result is :steady(waited, _) and before.is_large(limits) { waited <= before.due_in }
-
-  // The stretch is just what the rules give, a frame at a time.
-  claim @state() == before.state().after(scene, result.frames()) and @fades_by(limits)
-  claim every k in 0..result.frames() {
-    result.sound(k, scene.mix, scene.now + k)
-      == before.state().after(scene, k).sound(scene.later(k))
-  }
-
-  proof quiet_takes_its_time(before.state(), scene, 0)
+  proof quiet_takes_its_time(start, scene, 0)
   stretch: Stretch = if @fade is some(fade) {
     @continue_fade(frames, fade)
   } else if @delay == @target {
@@ -168,9 +164,9 @@ pub fn Tap.advance(
 
   proof {
     match stretch {
-      :steady(held, _) => holding(before.state(), scene, held)
-      :glide(steps, _, step) => gliding(before.state(), scene, steps, step)
-      :crossfade(played, _, _) => crossfading(before.state(), scene, played)
+      :steady(held, _) => holding(start, scene, held)
+      :glide(steps, _, step) => gliding(start, scene, steps, step)
+      :crossfade(played, _, _) => crossfading(start, scene, played)
     }
   }
 
@@ -269,17 +265,4 @@ pub spec fn Tap.rests_on_a_sample(self) -> Bool {
 
 pub spec fn Tap.stays_within(self, longest: Delay) -> Bool {
   @delay <= longest and @target <= longest and if @fade is some(fade) { fade.from <= longest }
-}
-
-spec fn Tap.is_large(self, limits: Limits) -> Bool {
-  not -limits.largest_glide <= @target - @delay <= limits.largest_glide
-}
-
-// A full fade that began now would read from `first` to `last`. If that runs past the present, the
-// passage is taken from as much earlier.
-spec fn Tap.is_quiet(self, fade_length: FadeLength, quiet_runs: [i32]) -> Bool {
-  now = quiet_runs.size - 1
-  first = now - max(@delay, @target) / one_sample - 2
-  last = now + fade_length - min(@delay, @target) / one_sample
-  quiet_runs.get(min(last, now)) is some(run) and run >= last - first + 1
 }

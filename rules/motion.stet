@@ -102,6 +102,11 @@ pub spec fn TapState.finds_quiet(self, scene: Scene) -> Bool {
 // The first and last frames that a full crossfade would read if it began now. If that runs past the
 // present, the passage is taken from as much earlier.
 pub spec fn TapState.passage(self, scene: Scene) -> (Int, Int) {
+  // `fades_quietly` would catch a passage that's too short. This catches one that's too long, or
+  // that ends in the future.
+  spec jump = (@target / ticks_per_sample - @delay / ticks_per_sample).abs()
+  claim result.1 - result.0 + 1 == scene.pace.fade_length + jump + 3 and result.1 <= scene.now
+
   first = scene.now - max(@delay, @target) / ticks_per_sample - 2
   last = scene.now + scene.pace.fade_length - min(@delay, @target) / ticks_per_sample
   unseen = max(last - scene.now, 0)
