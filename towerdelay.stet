@@ -16,7 +16,7 @@ import ./core/delay {
   Delay, frames_in, frames_until, from_duration, from_samples, max_samples, nearest_whole,
   one_sample, to_samples, to_ticks,
 }
-import ./core/memory as memories { Memory, is_sudden }
+import ./core/memory as memories { Memory }
 import ./core/quiet { QuietRuns }
 import ./core/ring { Ring }
 import ./core/tap as taps { Limits, Tap }
@@ -130,10 +130,14 @@ pub type DelayLine {
   show: ProofOnly<List<i32>> = proof_only([]),
 }
   claim holds_newest(@sound.recent(), @show) and @quiet.heard == @show
-  claim @settings.is_valid() and @settings.gives(@limits) and @quiet.level == @settings.quiet_level
+  claim @settings.is_valid()
+    and @settings.converts_to(@limits)
+    and @quiet.level == @settings.quiet_level
   claim @sound.capacity == ring_size(@limits)
   claim @quiet.recent().size == @sound.capacity and @memory.capacity == @settings.memory
-  claim every tap in @taps { tap.stays_within(@limits.longest) and tap.fades_by(@limits) }
+  claim every tap in @taps {
+    stays_within(tap, @limits.longest) and has_no_fade_over(tap, @limits.fade_length)
+  }
 
 // Makes a line with a tap for each delay, in samples.
 pub fn DelayLine.new(delays: [F64], settings: Settings = Settings {}) -> DelayLine fails Problem {
@@ -308,7 +312,7 @@ pub fn DelayLine.follow(
   claim never frees
   claim terminates
 
-  spec remembered = (old self).counting(reading)
+  spec remembered = (old self).readings_if_accepted(reading)
   spec is_remembered = (old self).accepts(towers, reading)
   claim if is_remembered {
     identical(@memory.recent(), remembered) and (succeeds or fails :delay_out_of_range(_))
@@ -405,13 +409,13 @@ pub fn DelayLine.process(edit self, mix: [i32], edit out: [i32]) {
   // Every tap moves, and plays each sample, just as rules/motion.stet says.
   spec scene = (old self).scene(mix)
   claim every index, before in old @taps {
-    before.state().performs(scene, channel(out, index, mix.size), @taps[index].state())
+    state_of(before).performs(scene, channel(out, index, mix.size), state_of(@taps[index]))
   }
 
   // These promises follow from that, and would catch a slip in those rules.
   claim every index, before in old @taps {
     is_exact(before, @taps[index], channel(out, index, mix.size), heard)
-      and fades_quietly(before.state(), scene, mix.size)
+      and fades_quietly(state_of(before), scene, mix.size)
       and @settings.keeps_glide_limit(before, @taps[index], mix.size)
       and @settings.keeps_deadline(before, @taps[index], scene, mix.size)
       and keeps_its_fade(before, @taps[index], mix.size)

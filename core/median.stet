@@ -2,6 +2,8 @@
 
 must not panic
 
+import ../rules/readings { is_median }
+
 // Of an even number of values, this is halfway between the middle two, rounded down.
 pub fn median(values: [Int]) -> Int {
   require values.size > 0
@@ -33,10 +35,3 @@ fn at_rank(values: [Int], rank: Size) -> Int {
 }
 
 fn halfway(low: Int, high: Int) -> Int { Int((i128(low) + high) >> 1) }
-
-// At most half of the values are below it, and at most half are above. If there's an odd number of
-// them, that's true of just one number.
-pub spec fn is_median(middle: Int, values: [Int]) -> Bool {
-  2 * values.count(value => value < middle) <= values.size
-    and 2 * values.count(value => value > middle) <= values.size
-}

@@ -4,6 +4,7 @@ must not panic
 
 import ./air { Air }
 import ./median { median }
+import ../rules/readings { is_sudden }
 
 pub const max_readings = 255
 
@@ -68,15 +69,8 @@ pub fn Memory.contradicts(self, celsius: F64) -> Bool {
 }
 
 // As floats, 15.1 and 25.1 are a little more than 10 apart.
-fn billionths(celsius: F64) -> Int {
+pub fn billionths(celsius: F64) -> Int {
   claim if -90.0 <= celsius <= 60.0 { (F64(result) - celsius * 1e9).abs() <= 0.501 }
 
   (celsius * 1e9).round().to_int_clamped()
-}
-
-// This temperature is more than 10 °C from the median of those remembered.
-pub spec fn is_sudden(celsius: F64, remembered: [Air]) -> Bool {
-  1 <= remembered.size <= 255
-    and (billionths(celsius) - median(remembered.map(air => billionths(air.celsius)))).abs()
-      > 10_000_000_000
 }

@@ -1,7 +1,7 @@
 // Keeps track of the quiet passages in the mix.
 import ./playback { chunk_frames }
 import ./ring { Capacity, Ring }
-import ../rules/passages { counts_run, holds_runs, quiet_run, run_ignores_later_sound }
+import ../rules/passages { Place, counts_run, holds_runs, quiet_run, run_ignores_later_sound }
 import ../rules/sound { holds_newest, sample_at }
 
 // Counting stops here, far beyond the longest passage that a tap can ask for.
@@ -76,9 +76,6 @@ pub fn QuietRuns.set_level(edit self, level: i32, sound: [i32]) {
 
   @level = level
 }
-
-// Where a chunk starts in the mix, and how many frames before it have been counted.
-spec data Place { mix: List<i32>, start: Int, seen: Int }
 
 // Adds the run of each frame in a chunk that follows `earlier` quiet frames, and returns the last.
 fn count(edit runs: Ring, chunk: [i32], level: i32, earlier: i32, place: ProofOnly<Place>) -> i32 {

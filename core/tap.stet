@@ -1,9 +1,9 @@
 // Decides where a tap is in each frame. It never touches the sound.
 import ./delay { Countdown, Delay, fraction, max_samples, one_sample, whole_samples }
-import ../rules/motion { Pace, Scene, TapState }
-import ../rules/sound { faded, sound_at }
-import ../rules/stretches { crossfading, gliding, holding, quiet_takes_its_time }
+import ../rules/motion { Scene }
 import ../rules/passages { holds_runs }
+import ../rules/stretches { crossfading, gliding, holding, quiet_takes_its_time }
+import ../rules/tap_terms { has_no_fade_over, limits_match, sound_of, state_of }
 
 pub type GlideStep = Int where 0 < it < one_sample
 pub type FadeLength = Int where 1 <= it <= max_samples
@@ -78,7 +78,7 @@ pub fn Tap.aim(edit self, target: Delay, deadline: Countdown, limits: Limits) {
   claim @target == target and @delay == old @delay and @fade == old @fade
 
   // The callers claim `TapState.aimed`, and this guards against a slip in that.
-  spec was_far = (old self).state().gap() > limits.largest_glide
+  spec was_far = state_of(old self).gap() > limits.largest_glide
   claim @due_in == if was_far { min(old @due_in, deadline) } else { deadline }
 
   @due_in = if @is_far(limits) { min(@due_in, deadline) } else { deadline }
@@ -95,24 +95,26 @@ pub fn Tap.advance(
   scene: ProofOnly<Scene>,
 ) -> Stretch {
   require whole_samples(@delay) <= quiet_runs.size
-  proved require limits.keep(scene.pace) and scene.pace.quiet_level >= 0 and @fades_by(limits)
+  proved require limits_match(limits, scene.pace)
+    and scene.pace.quiet_level >= 0
+    and has_no_fade_over(self, limits.fade_length)
   proved require holds_runs(quiet_runs, scene.mix, scene.now, scene.pace.quiet_level)
 
   // The tap's passage begins within the runs. This spells out `whole_samples`, since calling it
   // here would break an importer's `must not panic`.
   proved require max(@delay, @target) / one_sample + limits.fade_length + 3 <= quiet_runs.size
   spec before = old self
-  spec start = before.state()
+  spec start = state_of(before)
   spec is_free = before.fade is none
 
   // The stretch is just what the rules give, a frame at a time.
-  claim @state() == start.after(scene, result.frames())
+  claim state_of(self) == start.after(scene, result.frames())
   claim every k in 0..result.frames() {
-    result.sound(k, scene.mix, scene.now + k) == start.after(scene, k).sound(scene.later(k))
+    sound_of(result, k, scene.mix, scene.now + k) == start.after(scene, k).sound(scene.later(k))
   }
 
   // The rules don't cover these limits, which the audio loop relies on.
-  claim result.frames() <= frames and @fades_by(limits)
+  claim result.frames() <= frames and has_no_fade_over(self, limits.fade_length)
 
   // This guards against a slip in `TapState.sound`. What's played takes up where the tap was, and
   // leaves off where it now is.
@@ -221,48 +223,4 @@ fn Tap.continue_fade(edit self, frames: StretchLength, fade: Fade) -> Stretch {
   done = fade.done + played
   @fade = if done < fade.length { Fade { ..fade, done } } else { none }
   :crossfade(played, fade, @delay)
-}
-
-// The claims above are written in these terms.
-
-pub spec fn Limits.keep(self, pace: Pace) -> Bool {
-  @glide_step == pace.glide_step
-    and @largest_glide == pace.largest_glide
-    and @fade_length == pace.fade_length
-}
-
-pub spec fn Tap.state(self) -> TapState {
-  (fade_length, fade_left, fading_from) = if @fade is some(fade) {
-    (fade.length, fade.length - fade.done, fade.from)
-  } else {
-    (0, 0, 0)
-  }
-
-  TapState { delay: @delay, target: @target, due_in: @due_in, fade_length, fade_left, fading_from }
-}
-
-pub spec fn Tap.fades_by(self, limits: Limits) -> Bool {
-  if @fade is some(fade) { fade.length <= limits.fade_length }
-}
-
-// What a stretch plays in its frame k, which is the frame `now` of the mix.
-pub spec fn Stretch.sound(self, k: Int, mix: [i32], now: Int) -> Int {
-  match self {
-    :steady(_, delay) => sound_at(mix, now, delay)
-    :glide(_, from, step) => sound_at(mix, now, from + (k + 1) * step)
-    :crossfade(_, fade, to) => faded(
-      sound_at(mix, now, fade.from),
-      sound_at(mix, now, to),
-      max(1, min(fade.done + k + 1, fade.length)),
-      fade.length,
-    )
-  }
-}
-
-pub spec fn Tap.rests_on_a_sample(self) -> Bool {
-  @delay == @target and @fade is none and @delay % one_sample == 0
-}
-
-pub spec fn Tap.stays_within(self, longest: Delay) -> Bool {
-  @delay <= longest and @target <= longest and if @fade is some(fade) { fade.from <= longest }
 }

@@ -31,8 +31,8 @@ fn DelayLine.play_chunk(edit self, chunk: [i32], start: Size, block_size: Size, 
   spec scene = (old self).scene(chunk)
   claim @has_heard(old self, chunk)
   claim every index, before in old @taps {
-    before.state()
-      .performs(scene, channel(out, index, block_size)[start..end], @taps[index].state())
+    state_of(before)
+      .performs(scene, channel(out, index, block_size)[start..end], state_of(@taps[index]))
   }
 
   claim every index in 0..@taps.size {
@@ -69,20 +69,20 @@ fn play_tap(
 ) {
   require out.size <= chunk_frames
   require sound.size == quiet_runs.size == ring_size(limits)
-  proved require tap.stays_within(limits.longest) and tap.fades_by(limits)
-  proved require limits.keep(scene.pace) and scene.pace.quiet_level >= 0
+  proved require stays_within(tap, limits.longest) and has_no_fade_over(tap, limits.fade_length)
+  proved require limits_match(limits, scene.pace) and scene.pace.quiet_level >= 0
   proved require scene.now + out.size == scene.mix.size and holds_newest(sound, scene.mix)
   proved require holds_runs(quiet_runs, scene.mix, scene.mix.size - 1, scene.pace.quiet_level)
-  claim tap.stays_within(limits.longest) and tap.fades_by(limits)
-  claim (old tap).state().performs(scene, out, tap.state())
+  claim stays_within(tap, limits.longest) and has_no_fade_over(tap, limits.fade_length)
+  claim state_of(old tap).performs(scene, out, state_of(tap))
 
   var done: Size = 0
   while done < out.size {
-    invariant tap.stays_within(limits.longest) and tap.fades_by(limits)
-    invariant (old tap).state().performs(scene, out[..done], tap.state())
+    invariant stays_within(tap, limits.longest) and has_no_fade_over(tap, limits.fade_length)
+    invariant state_of(old tap).performs(scene, out[..done], state_of(tap))
     decreases out.size - done
 
-    spec middle = tap.state()
+    spec at_cut = state_of(tap)
     spec earlier = out[..done]
     left = out.size - done
     stretch = tap.advance(
@@ -100,12 +100,12 @@ fn play_tap(
     }
 
     prove every k in 0..end - done {
-      out[done + k] == stretch.sound(k, scene.mix, scene.now + done + k)
+      out[done + k] == sound_of(stretch, k, scene.mix, scene.now + done + k)
     }
 
     prove out[..end][..done] == earlier
-    prove middle.performs(scene.later(done), out[..end][done..], tap.state())
-    proof parts_join((old tap).state(), scene, out[..end], done, middle, tap.state())
+    prove at_cut.performs(scene.later(done), out[..end][done..], state_of(tap))
+    proof parts_join(state_of(old tap), scene, out[..end], done, at_cut, state_of(tap))
     done = end
   }
 }

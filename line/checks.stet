@@ -5,7 +5,7 @@ part of towerdelay
 // Checks every setting, in the order that they're declared.
 fn Settings.checked_limits(self) -> Limits fails Problem {
   claim succeeds == @is_valid()
-  claim if succeeds { @gives(result) }
+  claim if succeeds { @converts_to(result) }
 
   if @sample_rate < 1 { fail :bad_setting(:sample_rate) }
   longest = @checked_frames(@longest_delay, :longest_delay) * one_sample

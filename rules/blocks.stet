@@ -16,12 +16,12 @@ pub proof fn parts_join(
   scene: Scene,
   out: [i32],
   cut: Int,
-  middle: TapState,
+  at_cut: TapState,
   end: TapState,
 ) {
   require 0 <= cut <= out.size
-  require tap.performs(scene, out[..cut], middle)
-    and middle.performs(scene.later(cut), out[cut..], end)
+  require tap.performs(scene, out[..cut], at_cut)
+    and at_cut.performs(scene.later(cut), out[cut..], end)
   claim tap.performs(scene, out, end)
 
   frames_add_up(tap, scene, cut, out.size - cut)

@@ -12,8 +12,8 @@ spec fn channel(out: [i32], tap: Int, block_size: Int) -> [i32] {
 // Since it was `first`, the line has played this many frames of the block into `out`.
 spec fn DelayLine.has_played(self, first: DelayLine, mix: [i32], out: [i32], frames: Int) -> Bool {
   @has_heard(first, mix[..frames]) and every index, before in first.taps {
-    before.state()
-      .performs(first.scene(mix), channel(out, index, mix.size)[..frames], @taps[index].state())
+    state_of(before)
+      .performs(first.scene(mix), channel(out, index, mix.size)[..frames], state_of(@taps[index]))
   }
 }
 
@@ -38,7 +38,8 @@ proof fn chunk_carries_on(
   require 0 <= cut <= end <= mix.size and out.size == out_at_cut.size == first.taps.size * mix.size
   require at_cut.has_played(first, mix, out_at_cut, cut) and last.has_heard(at_cut, mix[cut..end])
   require every index, tap in at_cut.taps {
-    tap.state().performs(part, channel(out, index, mix.size)[cut..end], last.taps[index].state())
+    state_of(tap)
+        .performs(part, channel(out, index, mix.size)[cut..end], state_of(last.taps[index]))
       and every k in 0..cut {
         out[index * mix.size + k] == out_at_cut[index * mix.size + k]
       }
@@ -48,19 +49,20 @@ proof fn chunk_carries_on(
 
   prove Scene { ..part, mix: part.mix + mix[end..] } == scene.later(cut)
   prove every index, before in first.taps {
-    before.state().performs(scene, channel(out, index, mix.size)[..end], last.taps[index].state())
+    state_of(before)
+      .performs(scene, channel(out, index, mix.size)[..end], state_of(last.taps[index]))
   } by {
     played = channel(out, index, mix.size)[..end]
-    later_sound_is_unread(at_cut.taps[index].state(), part, mix[end..], end - cut)
+    later_sound_is_unread(state_of(at_cut.taps[index]), part, mix[end..], end - cut)
     prove played[..cut] == channel(out_at_cut, index, mix.size)[..cut]
     prove played[cut..] == channel(out, index, mix.size)[cut..end]
     parts_join(
-      before.state(),
+      state_of(before),
       scene,
       played,
       cut,
-      at_cut.taps[index].state(),
-      last.taps[index].state(),
+      state_of(at_cut.taps[index]),
+      state_of(last.taps[index]),
     )
   }
 }

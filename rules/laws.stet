@@ -18,7 +18,7 @@ fn move_and_play(
   line.move(tap, samples, deadline)
   spec is_large = line.motion(tap) == :waiting
   spec before = line.taps[tap]
-  spec band_plays_on = is_busy(before.state(), line.scene(mix), mix.size)
+  spec band_plays_on = is_busy(state_of(before), line.scene(mix), mix.size)
   line.process(mix, edit out)
   spec is_overdue =
     mix.size > 0 and mix.size * 1_000_000 > deadline.micros() * line.settings.sample_rate
@@ -52,42 +52,42 @@ fn play_whole_and_cut(
   var whole = line, halves = line
   whole.process(mix, edit out)
   halves.process(mix[..cut], edit first)
-  spec middle = halves
+  spec at_cut = halves
   halves.process(mix[cut..], edit second)
-  prove middle.scene(mix[cut..]) == line.scene(mix).later(cut)
+  prove at_cut.scene(mix[cut..]) == line.scene(mix).later(cut)
 
   // The first half's scene is the whole block's, without the sound that comes later.
   prove Scene { ..line.scene(mix[..cut]), mix: line.scene(mix[..cut]).mix + mix[cut..] }
     == line.scene(mix)
   prove every tap, before in line.taps {
     channel(out, tap, mix.size) == channel(first, tap, cut) + channel(second, tap, mix.size - cut)
-      and whole.taps[tap].state() == halves.taps[tap].state()
+      and state_of(whole.taps[tap]) == state_of(halves.taps[tap])
   } by {
     joined = channel(first, tap, cut) + channel(second, tap, mix.size - cut)
-    later_sound_is_unread(before.state(), line.scene(mix[..cut]), mix[cut..], cut)
+    later_sound_is_unread(state_of(before), line.scene(mix[..cut]), mix[cut..], cut)
     prove joined[..cut] == channel(first, tap, cut)
       and joined[cut..] == channel(second, tap, mix.size - cut)
 
     // Each half performs its part of the whole block's scene.
-    prove before.state().performs(line.scene(mix), joined[..cut], middle.taps[tap].state())
+    prove state_of(before).performs(line.scene(mix), joined[..cut], state_of(at_cut.taps[tap]))
 
     // The second takes up where the first left off.
-    prove middle.taps[tap].state()
-      .performs(line.scene(mix).later(cut), joined[cut..], halves.taps[tap].state())
+    prove state_of(at_cut.taps[tap])
+      .performs(line.scene(mix).later(cut), joined[cut..], state_of(halves.taps[tap]))
     parts_join(
-      before.state(),
+      state_of(before),
       line.scene(mix),
       joined,
       cut,
-      middle.taps[tap].state(),
-      halves.taps[tap].state(),
+      state_of(at_cut.taps[tap]),
+      state_of(halves.taps[tap]),
     )
   }
 
   proof_only(
     every tap in 0..line.taps.size {
       channel(out, tap, mix.size) == channel(first, tap, cut) + channel(second, tap, mix.size - cut)
-        and whole.taps[tap].state() == halves.taps[tap].state()
+        and state_of(whole.taps[tap]) == state_of(halves.taps[tap])
     }
   )
 }
@@ -110,9 +110,9 @@ fn follow_in_any_company(
   proved require every tower in towers { tower.is_valid() }
   proved require every tower in other_towers { tower.is_valid() }
   proved require identical(one.memory.recent(), other.memory.recent())
-  proved require one.taps[tap].state() == other.taps[other_tap].state()
+  proved require state_of(one.taps[tap]) == state_of(other.taps[other_tap])
   claim identical(one.memory.recent(), other.memory.recent())
-  claim one.taps[tap].state() == other.taps[other_tap].state()
+  claim state_of(one.taps[tap]) == state_of(other.taps[other_tap])
 
   one.follow(towers, reading, deadline) catch _ {}
   other.follow(other_towers, reading, deadline) catch _ {}

@@ -9,6 +9,9 @@ import ./promises {
 }
 import ./sound { holds_newest }
 import ./stretches { crossfading }
+import ./tap_terms {
+  has_no_fade_over, limits_match, rests_on_a_sample, sound_of, state_of, stays_within,
+}
 import ./units { frames_of, is_near, ticks_of, ticks_per_sample }
 
 // The ranges that a line accepts.
@@ -38,9 +41,10 @@ spec fn DelayLine.scene(self, block: [i32]) -> Scene {
   Scene { pace: @settings.pace(), mix: @show + block, now: @show.size }
 }
 
-spec fn Settings.gives(self, limits: Limits) -> Bool {
+// These limits are the caller's settings, in ticks and frames.
+spec fn Settings.converts_to(self, limits: Limits) -> Bool {
   limits.longest == frames_of(@longest_delay, @sample_rate) * ticks_per_sample
-    and limits.keep(@pace())
+    and limits_match(limits, @pace())
     and limits.tolerance == @tolerance_ticks()
 }
 
@@ -70,7 +74,8 @@ spec fn Settings.has_aimed(
   deadline: Duration,
 ) -> Bool {
   from_samples(samples) is some(target)
-    and after.state() == before.state().aimed(target, frames_of(deadline, @sample_rate), @pace())
+    and state_of(after)
+      == state_of(before).aimed(target, frames_of(deadline, @sample_rate), @pace())
 }
 
 // A small correction moves toward its target and never past it, no faster than `glide_ppm`. Nor is
@@ -95,10 +100,10 @@ spec fn Settings.keeps_deadline(self, before: Tap, after: Tap, scene: Scene, fra
     and after.due_in == max(before.due_in - frames, 0)
     and if not @is_small(before) {
       (after.delay == before.delay or after.delay == before.target)
-        and (if frames <= before.due_in and is_busy(before.state(), scene, frames) {
+        and (if frames <= before.due_in and is_busy(state_of(before), scene, frames) {
           after.delay == before.delay
         })
-        and (if frames > max(before.due_in, before.state().fade_left) {
+        and (if frames > max(before.due_in, state_of(before).fade_left) {
           after.delay == before.target
         })
     }
@@ -122,29 +127,29 @@ spec fn Settings.is_small(self, tap: Tap) -> Bool {
 }
 
 proof fn rules_keep_limits(settings: Settings, before: Tap, after: Tap, scene: Scene, frames: Int) {
-  require scene.pace == settings.pace() and is_in_range(before.state(), scene) and frames >= 0
-  require after.state() == before.state().after(scene, frames)
+  require scene.pace == settings.pace() and is_in_range(state_of(before), scene) and frames >= 0
+  require state_of(after) == state_of(before).after(scene, frames)
   claim settings.keeps_glide_limit(before, after, frames)
   claim settings.keeps_deadline(before, after, scene, frames)
   claim keeps_its_fade(before, after, frames)
 
-  time_passes(before.state(), scene, frames)
-  if 1 <= frames <= before.state().fade_left { crossfading(before.state(), scene, frames) }
+  time_passes(state_of(before), scene, frames)
+  if 1 <= frames <= state_of(before).fade_left { crossfading(state_of(before), scene, frames) }
   if settings.is_small(before) {
-    small_corrections_glide(before.state(), scene, frames)
+    small_corrections_glide(state_of(before), scene, frames)
     step = scene.pace.glide_step
     prove frames * step * 1_000_000 <= frames * settings.glide_ppm * ticks_per_sample
   } else {
-    large_corrections_wait(before.state(), scene, frames)
+    large_corrections_wait(state_of(before), scene, frames)
   }
 }
 
 // If a tap was steady at a whole-sample delay, then it still is, and it played the sound exactly,
 // that many samples late. `played` and `sound` end in the same frame.
 spec fn is_exact(before: Tap, after: Tap, played: [i32], sound: [i32]) -> Bool {
-  first = sound.size - played.size - before.delay / one_sample
-  if before.rests_on_a_sample() {
-    after.rests_on_a_sample()
+  first = sound.size - played.size - before.delay / ticks_per_sample
+  if rests_on_a_sample(before) {
+    rests_on_a_sample(after)
       and after.delay == before.delay
       and first >= 0
       and every k in 0..played.size { played[k] == sound[first + k] }
@@ -152,14 +157,15 @@ spec fn is_exact(before: Tap, after: Tap, played: [i32], sound: [i32]) -> Bool {
 }
 
 proof fn rules_keep_sound(before: Tap, after: Tap, scene: Scene, played: [i32], sound: [i32]) {
-  require is_in_range(before.state(), scene)
-    and before.state().performs(scene, played, after.state())
+  require is_in_range(state_of(before), scene)
+    and state_of(before).performs(scene, played, state_of(after))
   require scene.now + played.size == scene.mix.size and holds_newest(sound, scene.mix)
   require played.size + before.delay / ticks_per_sample <= sound.size
-  claim is_exact(before, after, played, sound) and fades_quietly(before.state(), scene, played.size)
+  claim is_exact(before, after, played, sound)
+    and fades_quietly(state_of(before), scene, played.size)
 
-  resting_is_exact(before.state(), scene, played, after.state())
-  early_fades_stay_quiet(before.state(), scene, played.size)
+  resting_is_exact(state_of(before), scene, played, state_of(after))
+  early_fades_stay_quiet(state_of(before), scene, played.size)
 }
 
 spec fn are_placed(placed: [Tap], delays: [F64]) -> Bool {

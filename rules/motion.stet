@@ -82,13 +82,15 @@ pub spec fn TapState.next_fade_length(self, pace: Pace) -> Int {
 }
 
 // As a frame ends, both counts go down.
-pub spec fn TapState.leaving(self) -> TapState { @faded_by(1).older_by(1) }
+pub spec fn TapState.leaving(self) -> TapState { @after_fading(1).older_by(1) }
 
+// The tap once its deadline is this many frames nearer.
 pub spec fn TapState.older_by(self, frames: Int) -> TapState {
   TapState { ..self, due_in: max(@due_in - frames, 0) }
 }
 
-pub spec fn TapState.faded_by(self, frames: Int) -> TapState {
+// The tap once this many more frames of any crossfade have been played.
+pub spec fn TapState.after_fading(self, frames: Int) -> TapState {
   if frames < @fade_left { return TapState { ..self, fade_left: @fade_left - frames } }
   TapState { ..self, fade_length: 0, fade_left: 0, fading_from: 0 }
 }

@@ -31,6 +31,9 @@ pub spec fn holds_runs(runs: [i32], mix: [i32], last: Int, level: Int) -> Bool {
   }
 }
 
+// Where a chunk starts in the mix, and how many frames before it have been counted.
+pub spec data Place { mix: List<i32>, start: Int, seen: Int }
+
 // One number is enough to judge a passage of any length.
 pub proof fn run_shows_quiet(mix: [i32], first: Int, last: Int, level: Int) {
   require level >= 0 and 0 <= last - first + 1 <= longest_run

@@ -1,17 +1,15 @@
 // What a tap should play in one frame. Only claims use this, and it shares no code with playback.
-
-// The ticks in a sample.
-const one = 1 << 28
+import ./units { ticks_per_sample }
 
 // The sound at a delay of some ticks, in the frame in which `mix[frame]` arrives.
 pub spec fn sound_at(mix: [i32], frame: Int, delay: Int) -> Int {
-  at = frame - delay.floor_div(one)
+  at = frame - delay.floor_div(ticks_per_sample)
   curve(
     sample_at(mix, at + 1),
     sample_at(mix, at),
     sample_at(mix, at - 1),
     sample_at(mix, at - 2),
-    delay.floor_mod(one),
+    delay.floor_mod(ticks_per_sample),
   )
 }
 
@@ -29,31 +27,32 @@ pub spec fn holds_newest(ring: [i32], mix: [i32]) -> Bool {
 pub spec fn curve(a: Int, b: Int, c: Int, d: Int, t: Int) -> Int {
   opaque
 
-  require 0 <= t < one
+  require 0 <= t < ticks_per_sample
   claim is_sample(result)
   claim if t == 0 and is_sample(b) { result == b }
 
   // It's within 49 of the exact Catmull-Rom spline, clipped at full scale.
-  spec scale = 2 * one * one * one
+  spec scale = 2 * ticks_per_sample.power(3)
   claim if is_sample(a) and is_sample(b) and is_sample(c) and is_sample(d) {
     (result * scale - clipped(spline(a, b, c, d, t), scale)).abs() <= 49 * scale
   }
 
-  square = t * t / one
-  cube = square * t / one
+  square = t * t / ticks_per_sample
+  cube = square * t / ticks_per_sample
   sum = d * (cube - square)
     + c * (t + 4 * square - 3 * cube)
-    + b * (2 * one - 5 * square + 3 * cube)
+    + b * (2 * ticks_per_sample - 5 * square + 3 * cube)
     + a * (2 * square - t - cube)
   proof sum_is_close(a, b, c, d, t, square, cube, sum)
-  clipped((sum + one).floor_div(2 * one), 1)
+  clipped((sum + ticks_per_sample).floor_div(2 * ticks_per_sample), 1)
 }
 
-// The textbook formula at t / one, multiplied by 2 * one^3 so that nothing is rounded.
+// The textbook formula at t / ticks_per_sample. It's multiplied by 2 * ticks_per_sample^3, so that
+// nothing is rounded.
 spec fn spline(a: Int, b: Int, c: Int, d: Int, t: Int) -> Int {
-  2 * b * one * one * one
-    + (c - a) * t * one * one
-    + (2 * a - 5 * b + 4 * c - d) * t * t * one
+  2 * b * ticks_per_sample.power(3)
+    + (c - a) * t * ticks_per_sample.power(2)
+    + (2 * a - 5 * b + 4 * c - d) * t * t * ticks_per_sample
     + (3 * (b - c) + d - a) * t * t * t
 }
 
@@ -103,24 +102,27 @@ pub spec fn gain_at(position: Int, length: Int) -> Int {
 pub spec fn is_sample(value: Int) -> Bool { -(1 << 31) <= value < 1 << 31 }
 
 proof fn sum_is_close(a: Int, b: Int, c: Int, d: Int, t: Int, square: Int, cube: Int, sum: Int) {
-  require 0 <= t < one and square == t * t / one and cube == square * t / one
+  require 0 <= t < ticks_per_sample
+    and square == t * t / ticks_per_sample
+    and cube == square * t / ticks_per_sample
   require sum
     == d * (cube - square)
       + c * (t + 4 * square - 3 * cube)
-      + b * (2 * one - 5 * square + 3 * cube)
+      + b * (2 * ticks_per_sample - 5 * square + 3 * cube)
       + a * (2 * square - t - cube)
   claim if is_sample(a) and is_sample(b) and is_sample(c) and is_sample(d) {
-    (spline(a, b, c, d, t) - sum * one * one).abs() <= 96 * one * one * one
+    (spline(a, b, c, d, t) - sum * ticks_per_sample.power(2)).abs()
+      <= 96 * ticks_per_sample.power(3)
   }
 
   // What the two powers lose by rounding, which changes each sample's weight a little.
-  e2 = t * t * one - square * one * one
-  e3 = t * t * t - cube * one * one
-  prove 0 <= (t * t - square * one) * t <= e2
+  e2 = t * t * ticks_per_sample - square * ticks_per_sample.power(2)
+  e3 = t * t * t - cube * ticks_per_sample.power(2)
+  prove 0 <= (t * t - square * ticks_per_sample) * t <= e2
   (wa, wb, wc, wd) = (2 * e2 - e3, 3 * e3 - 5 * e2, 4 * e2 - 3 * e3, e3 - e2)
 
   // So the whole error is the samples, weighted by those changes.
-  prove spline(a, b, c, d, t) - sum * one * one == a * wa + b * wb + c * wc + d * wd
+  prove spline(a, b, c, d, t) - sum * ticks_per_sample.power(2) == a * wa + b * wb + c * wc + d * wd
   weighted_sum_is_bounded(a, b, c, d, wa, wb, wc, wd)
 }
 
@@ -134,9 +136,9 @@ proof fn weighted_sum_is_bounded(
   wc: Int,
   wd: Int,
 ) {
-  require wa.abs() + wb.abs() + wc.abs() + wd.abs() <= 12 * one * one
+  require wa.abs() + wb.abs() + wc.abs() + wd.abs() <= 12 * ticks_per_sample.power(2)
   claim if is_sample(a) and is_sample(b) and is_sample(c) and is_sample(d) {
-    (a * wa + b * wb + c * wc + d * wd).abs() <= 96 * one * one * one
+    (a * wa + b * wb + c * wc + d * wd).abs() <= 96 * ticks_per_sample.power(3)
   }
 }
 

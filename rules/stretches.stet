@@ -68,7 +68,7 @@ pub proof fn crossfading(tap: TapState, scene: Scene, frames: Int) {
 
   require is_in_range(tap, scene) and 1 <= frames <= first.fade_left
 
-  claim tap.after(scene, frames) == first.faded_by(frames).older_by(frames)
+  claim tap.after(scene, frames) == first.after_fading(frames).older_by(frames)
   claim every k in 0..frames {
     tap.after(scene, k).sound(scene.later(k)) == faded(
       sound_at(scene.mix, scene.now + k, first.fading_from),

@@ -2,7 +2,8 @@
 
 part of towerdelay
 
-import ../core/median { is_median, median }
+import ../core/median { median }
+import ./readings { is_sudden, median_is_among_most }
 
 spec fn Reading.is_valid(self) -> Bool {
   -90.0 <= @celsius <= 60.0
@@ -14,7 +15,7 @@ spec fn Reading.is_valid(self) -> Bool {
 spec fn Tower.is_valid(self) -> Bool { @meters >= 0.0 and 0.0 <= @bearing <= 360.0 }
 
 // What the line would remember if it accepted this reading, oldest first.
-spec fn DelayLine.counting(self, reading: Reading) -> [Air] {
+spec fn DelayLine.readings_if_accepted(self, reading: Reading) -> [Air] {
   if not reading.is_valid() { return @memory.recent() }
   latest = Air(reading.celsius, reading.humidity, reading.wind_speed, reading.wind_bearing)
   (@memory.recent() + [latest]).last_items(@settings.memory)
@@ -83,7 +84,7 @@ spec fn Settings.has_followed(
   if is_close or not @fits(middle) {
     after == before
   } else {
-    after.state() == before.state()
+    state_of(after) == state_of(before)
       .aimed(rounded(middle) * ticks_per_sample, frames_of(deadline, @sample_rate), @pace())
   }
 }
@@ -134,9 +135,4 @@ proof fn strays_are_outvoted(settings: Settings, tower: Tower, remembered: [Air]
   } by {
     median_is_among_most(middle, delays, low, high)
   }
-}
-
-proof fn median_is_among_most(middle: Int, values: [Int], low: Int, high: Int) {
-  require is_median(middle, values)
-  claim if 2 * values.count(value => low <= value <= high) > values.size { low <= middle <= high }
 }
