@@ -1,5 +1,5 @@
 import towerdelay { DelayLine, Settings }
-import ./helpers { delayed, noise, play, play_in_blocks, ramp }
+import ./helpers { busy_line, delayed, expect_wait, noise, play, play_in_blocks, ramp }
 
 // At this rate, a millisecond is a sample.
 const settings = Settings {
@@ -9,26 +9,8 @@ const settings = Settings {
   crossfade: 4ms,
 }
 
-// A line whose one tap is 10 samples late, in the middle of loud music.
-fn busy_line() -> DelayLine {
-  var line = DelayLine([10.0], settings)
-  _ = play(edit line, noise(400))
-  line
-}
-
-// Plays loud music until the tap stops waiting, and counts the frames that it stayed put for.
-fn frames_waited(edit line: DelayLine) -> Int {
-  before = line.delay(0)
-  for frame in 0..1000 {
-    _ = play(edit line, [i32.max_value()])
-    if line.delay(0) != before { return frame }
-  }
-
-  panic("the tap never moved")
-}
-
 test "a correction is large if it's more than largest_glide, either way" {
-  var line = busy_line()
+  var line = busy_line([10.0], settings)
   line.move(0, each(8.0, 12.0))
   expect line.motion(0) == :gliding
   line.move(0, each(7.999, 12.001))
@@ -64,42 +46,43 @@ test "a crossfade keeps full scale without a dip or an overflow" {
 }
 
 test "new readings don't put off a deadline" {
-  var line = busy_line()
+  var line = busy_line([10.0], settings)
   line.move(0, 50.0, deadline: 100ms)
   _ = play(edit line, noise(60))
   line.move(0, 55.0, deadline: 100ms)
-  expect frames_waited(edit line) == 40 and line.delay(0) == 55.0
+  expect_wait(edit line, 40)
+  expect line.delay(0) == 55.0
 }
 
 test "a deadline can be brought forward" {
-  var line = busy_line()
+  var line = busy_line([10.0], settings)
   line.move(0, 50.0, deadline: Duration.from_seconds(Int.max_value()))
   line.move(0, 50.0, deadline: 7ms)
-  expect frames_waited(edit line) == 7
+  expect_wait(edit line, 7)
 }
 
 test "a deadline that has passed is due at once" {
-  var line = busy_line()
+  var line = busy_line([10.0], settings)
   line.move(0, 50.0, deadline: each(0s, -1h))
-  expect frames_waited(edit line) == 0
+  expect_wait(edit line, 0)
 }
 
 test "a correction that's withdrawn takes its deadline with it" {
-  var line = busy_line()
+  var line = busy_line([10.0], settings)
   line.move(0, 50.0, deadline: 5ms)
   line.move(0, 10.0)
   expect line.motion(0) == :steady
   line.move(0, 50.0, deadline: 100ms)
-  expect frames_waited(edit line) == 100
+  expect_wait(edit line, 100)
 }
 
 test "a crossfade finishes before the next one begins" {
-  var line = busy_line()
+  var line = busy_line([10.0], settings)
   line.move(0, 50.0, deadline: 0s)
   _ = play(edit line, noise(1))
   line.move(0, 90.0, deadline: 0s)
   expect line.motion(0) == :crossfading and line.delay(0) == 50.0
-  expect frames_waited(edit line) == 3
+  expect_wait(edit line, 3)
 }
 
 test "bad crossfade settings are refused" {

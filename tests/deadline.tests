@@ -1,22 +1,11 @@
 import towerdelay { DelayLine, Settings, Tower }
-import ./helpers { hold, music, second }
-
-const loud = i32.max_value()
-
-// Checks that every tap waits for just this many frames of music.
-fn expect_wait(edit line: DelayLine, frames: Size) {
-  hold(edit line, music, frames)
-  for tap in 0..line.tap_count() { expect line.motion(tap) == :waiting }
-  hold(edit line, music, 1)
-  for tap in 0..line.tap_count() { expect line.motion(tap) == :crossfading }
-}
+import ./helpers { busy_line, expect_wait, hold, loud, music, second }
 
 test "a deadline is counted at the line's own sample rate, and rounded down" {
   (sample_rate, frames) =
     each((8000, 2000), (44_100, 11_027), (48_000, 12_002), (96_000, 24_005), (384_000, 96_023))
 
-  var line = DelayLine([100.0], Settings { sample_rate })
-  hold(edit line, loud, 5000)
+  var line = busy_line([100.0], Settings { sample_rate })
   line.move(0, 4000.0, deadline: 250_060us)
   expect_wait(edit line, frames)
 }
@@ -43,5 +32,5 @@ test "one stray align ends a wait, and the next wait has a whole new deadline" {
   line.align(towers, celsius: 30.0)
   expect line.motion(0) == :steady
   line.align(towers, celsius: 22.0)
-  expect_wait(edit line, 1_440_000)
+  expect_wait(edit line, 1_440_000, music)
 }

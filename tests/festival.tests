@@ -1,11 +1,8 @@
 // Compares the line with the plain taps at real sample rates, on rings of many chunks.
 import random { Rng }
 import towerdelay { Motion, Settings, Tower }
+import ./helpers { any_sound, loud }
 import ./pair { Pair }
-
-fn passage(edit rng: Rng, frames: Size, peak: Int) -> List<i32> {
-  List.filled_by(frames, _ => i32(rng.below(2 * peak + 1) - peak))
-}
 
 // About this many frames, and seldom a whole number of them.
 fn lasting(frames: Int, sample_rate: Int) -> Duration {
@@ -44,7 +41,7 @@ test "a line that follows the air plays what the plain taps do, at any rate" (se
 
     peak = if rng.chance(0.5) { settings.quiet_level } else { i32.max_value() }
     frames = rng.below(if rng.chance(0.3) { 1200 } else { 200 })
-    pair.play(passage(edit rng, frames, peak))
+    pair.play(any_sound(edit rng, frames, peak))
   }
 }
 
@@ -57,22 +54,22 @@ test "an evening on the default settings plays what the plain taps do" {
   sample_rate = each(44_100, 96_000)
   settings = Settings { sample_rate }
   towers = [20.0, 45.0, 150.0, 300.0, 640.0].map(meters => Tower { meters, offset: 10ms })
-  (loud, tenth) = (Int(i32.max_value()), sample_rate / 10)
+  tenth = sample_rate / 10
   var rng = random.new(1), pair = Pair(List.filled(towers.size, 1.0), settings)
 
   // The towers are placed in the silence before the show.
   pair.align(towers, celsius: 32.0, deadline: 1h)
-  pair.play(passage(edit rng, tenth, 0))
-  pair.play(passage(edit rng, 20 * tenth, loud))
+  pair.play(any_sound(edit rng, tenth, 0))
+  pair.play(any_sound(edit rng, 20 * tenth, loud))
   expect motions(pair) == [:steady, :steady, :steady, :steady, :steady]
 
   // A gap in the music reaches two of the far towers in time, but the last one's deadline is first.
   pair.align(towers, celsius: 24.0, deadline: 1.5s)
-  pair.play(passage(edit rng, 2 * tenth, settings.quiet_level))
+  pair.play(any_sound(edit rng, 2 * tenth, settings.quiet_level))
   expect motions(pair) == [:gliding, :gliding, :waiting, :waiting, :waiting]
-  pair.play(passage(edit rng, 13 * tenth, loud))
+  pair.play(any_sound(edit rng, 13 * tenth, loud))
   expect motions(pair) == [:gliding, :gliding, :steady, :steady, :waiting]
-  pair.play(passage(edit rng, 1, loud))
+  pair.play(any_sound(edit rng, 1, loud))
   expect pair.line.motion(4) == :crossfading
-  pair.play(passage(edit rng, tenth, loud))
+  pair.play(any_sound(edit rng, tenth, loud))
 }

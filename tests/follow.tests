@@ -1,9 +1,8 @@
 // How the towers follow the readings that a line accepts.
 import random
 import towerdelay { DelayLine, Motion, Problem, Reading, Settings, Tower }
-import ./helpers { delayed, hold, music, noise, play, read_out, second, targets }
+import ./helpers { delayed, expect_wait, hold, loud, music, noise, play, read_out, second, targets }
 
-const loud = i32.max_value()
 const one_tower = [Tower { meters: 200.0 }]
 
 fn line_for(towers: [Tower], memory: Int) -> DelayLine {
@@ -77,7 +76,7 @@ test "strays neither end a wait nor put off its deadline" {
   var line = line_for(towers, memory: 5)
   for celsius in [30.0, 30.0, 30.0, 30.0, 30.0, 26.0, 26.0] {
     read_out(edit line, towers, [celsius])
-    hold(edit line, loud, 48_000)
+    hold(edit line, loud, second)
   }
 
   expect line.motion(0) == :steady and line.delay(0) == 55_011.0
@@ -86,10 +85,10 @@ test "strays neither end a wait nor put off its deadline" {
   for seconds in 0..=30 {
     read_out(edit line, towers, [if seconds > 0 and seconds % 5 == 0 { 30.0 } else { 26.0 }])
     expect line.motion(0) == :waiting and line.target(0) == 55_378.0
-    hold(edit line, loud, if seconds < 30 { 48_000 } else { 1 })
+    if seconds < 30 { hold(edit line, loud, second) }
   }
 
-  expect line.motion(0) == :crossfading
+  expect_wait(edit line, 0)
 }
 
 test "each tower has its own median, by its offset in this call" {
@@ -232,7 +231,7 @@ test "the tolerance can be nothing, or longer than any delay" {
 test "a tap that's left alone keeps its deadline, and one that's moved takes a sooner one" {
   (celsius, motion) = each((26.1, Motion.waiting), (25.0, Motion.crossfading))
   var line = line_for(one_tower, memory: 1)
-  hold(edit line, loud, 48_000)
+  hold(edit line, loud, second)
   read_out(edit line, one_tower, [26.0])
   line.follow(one_tower, Reading { celsius }, deadline: 0s)
   hold(edit line, loud, 1)
@@ -295,13 +294,11 @@ test "the older calls ignore bearings, and leave the memory alone" {
 
 test "emptying the memory leaves a wait as it was" {
   var line = line_for(one_tower, memory: 1)
-  hold(edit line, loud, 48_000)
+  hold(edit line, loud, second)
   line.follow(one_tower, Reading { celsius: 26.0 }, deadline: 1ms)
   line.forget_readings()
-  hold(edit line, loud, 48)
-  expect line.motion(0) == :waiting and line.target(0) == 27_689.0
-  hold(edit line, loud, 1)
-  expect line.motion(0) == :crossfading
+  expect_wait(edit line, 48)
+  expect line.target(0) == 27_689.0
 }
 
 test "an hour of a jittery sensor moves a tower just once" {

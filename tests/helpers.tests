@@ -1,10 +1,11 @@
-import random
-import towerdelay { DelayLine, Reading, Tower }
+import random { Rng }
+import towerdelay { DelayLine, Reading, Settings, Tower }
 
 // The frames in a second, on the default settings.
 pub const second = 48_000
 
-// A sample that's well over the default quiet level.
+// Two samples that are over the default quiet level: one at full scale, and one at about half.
+pub const loud = i32.max_value()
 pub const music = 1_000_000_000
 
 // Plays one block, and returns what each tap played.
@@ -31,6 +32,11 @@ pub fn noise(frames: Size) -> List<i32> {
   List.filled_by(frames, _ => i32.wrap(rng.next()))
 }
 
+// Noise that is no further from 0 than `peak`.
+pub fn any_sound(edit rng: Rng, frames: Size, peak: Int) -> List<i32> {
+  List.filled_by(frames, _ => i32(rng.below(2 * peak + 1) - peak))
+}
+
 pub fn delayed(mix: [i32], samples: Size) -> List<i32> { copy (silence(samples) + mix)[..mix.size] }
 
 // A signal that rises by 1,000 in each frame, so that a tap's output shows where the tap is.
@@ -44,6 +50,57 @@ pub fn hold(edit line: DelayLine, level: i32, frames: Size) {
     size = min(block.size, frames - start)
     line.process(block[..size], edit out[..line.tap_count() * size])
   }
+}
+
+// A line in the middle of a song, which has played this sample for a second.
+pub fn busy_line(delays: [F64], settings: Settings = Settings {}, sample: i32 = loud) -> DelayLine {
+  var line = DelayLine(delays, settings)
+  hold(edit line, sample, settings.sample_rate)
+  line
+}
+
+// Plays this sample, and checks that the taps wait for just this many frames, and begin to
+// crossfade in the next. That's all of the taps, unless one is named.
+pub fn expect_wait(edit line: DelayLine, frames: Size, sample: i32 = loud, only_tap: Size? = none) {
+  taps = if only_tap is some(tap) {
+    List.filled(1, tap)
+  } else {
+    List.filled_by(line.tap_count(), tap => Size(tap))
+  }
+
+  delays = taps.map(tap => line.delay(tap))
+  hold(edit line, sample, frames)
+  for index, tap in taps {
+    expect line.motion(tap) == :waiting and line.delay(tap) == delays[index]
+  }
+
+  hold(edit line, sample, 1)
+  for tap in taps {
+    expect line.motion(tap) == :crossfading and line.delay(tap) == line.target(tap)
+  }
+}
+
+// How many frames a tap waits before its crossfade, and how many the crossfade lasts.
+pub data Timing { waits: Int, lasts: Int }
+
+// Plays the mix on a copy of the line, a frame at a time, and times a waiting tap's crossfade.
+// Returns none if it never begins.
+pub fn time_fade(take line: DelayLine, tap: Size, mix: [i32]) -> Timing? {
+  before = line.delay(tap)
+  var timing = Timing { waits: 0, lasts: 0 }
+  for sample in mix {
+    _ = play(edit line, [sample])
+    if line.delay(tap) == before {
+      expect line.motion(tap) == :waiting
+      timing.waits += 1
+    } else {
+      timing.lasts += 1
+      if line.motion(tap) != :crossfading { return timing }
+    }
+  }
+
+  expect timing.lasts == 0
+  none
 }
 
 pub fn targets(line: DelayLine) -> List<F64> {

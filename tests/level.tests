@@ -1,33 +1,24 @@
 // Changing the quiet level during the show, on the default settings.
 import towerdelay { DelayLine, Motion, Settings, Tower }
-import ./helpers { hold, music, noise, play, read_out, second }
+import ./helpers { busy_line, expect_wait, hold, music, noise, play, read_out, second }
 
 const crowd = 38_000_000
 const usual_level = 21_474_836
 const raised_level = 68_000_000
 
-// A line whose one tap has been given a large correction in the middle of a song.
-fn moved_line(settings: Settings = Settings {}, deadline: Duration = 30s) -> DelayLine {
-  var line = DelayLine([24_000.0], settings)
-  hold(edit line, music, second)
-  line.move(0, 24_480.0, deadline)
-  line
-}
-
 test "a level that's at or over the crowd's lets a waiting tap use the gap between songs" {
   level = i32(each(raised_level, crowd))
-  var line = moved_line()
+  var line = busy_line([24_000.0], sample: music)
+  line.move(0, 24_480.0)
   line.set_quiet_level(level)
   expect line.quiet_level() == level
   hold(edit line, music, second)
-  hold(edit line, crowd, 24_482)
-  expect line.motion(0) == :waiting
-  hold(edit line, crowd, 1)
-  expect line.motion(0) == :crossfading
+  expect_wait(edit line, 24_482, crowd)
 }
 
 test "the gap is passed over if the level isn't set, or is just under the crowd's" {
-  var line = moved_line()
+  var line = busy_line([24_000.0], sample: music)
+  line.move(0, 24_480.0)
   if each(true, false) { line.set_quiet_level(crowd - 1) }
   hold(edit line, music, second)
   hold(edit line, crowd, 5 * second)
@@ -35,7 +26,8 @@ test "the gap is passed over if the level isn't set, or is just under the crowd'
 }
 
 test "the level can be raised in the middle of a gap" {
-  var line = moved_line()
+  var line = busy_line([24_000.0], sample: music)
+  line.move(0, 24_480.0)
   hold(edit line, crowd, 2 * second)
   expect line.motion(0) == :waiting
   line.set_quiet_level(raised_level)
@@ -44,19 +36,18 @@ test "the level can be raised in the middle of a gap" {
 }
 
 test "once the level is lowered, the tap waits for the deadline that it had" {
-  var line = moved_line(Settings { quiet_level: raised_level })
+  var line = busy_line([24_000.0], Settings { quiet_level: raised_level }, music)
+  line.move(0, 24_480.0)
   hold(edit line, music, second)
   line.set_quiet_level(usual_level)
   hold(edit line, music, second)
   hold(edit line, crowd, 5 * second)
-  hold(edit line, music, 23 * second)
-  expect line.motion(0) == :waiting
-  hold(edit line, music, 1)
-  expect line.motion(0) == :crossfading
+  expect_wait(edit line, 23 * second, music)
 }
 
 test "a crossfade that has begun goes on as it would have" {
-  var line = moved_line(deadline: 0s)
+  var line = busy_line([24_000.0], sample: music)
+  line.move(0, 24_480.0, deadline: 0s)
   hold(edit line, music, 1000)
   var untouched = copy line
   line.set_quiet_level(0)
@@ -100,7 +91,8 @@ test "the remembered readings are kept" {
 }
 
 test "a level that's over the music for one block lets a waiting tap make its whole crossfade" {
-  var line = moved_line()
+  var line = busy_line([24_000.0], sample: music)
+  line.move(0, 24_480.0)
   hold(edit line, music, 128)
   expect line.motion(0) == :waiting
   line.set_quiet_level(i32.max_value())

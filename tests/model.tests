@@ -1,6 +1,6 @@
 import random
 import towerdelay { DelayLine, Settings }
-import ./helpers { play, play_in_blocks }
+import ./helpers { any_sound, play, play_in_blocks }
 import ./pair { Pair }
 
 const tap_count = 3
@@ -8,11 +8,12 @@ const longest = 40
 const quiet_level = 1000
 
 type Gap = Int where 0 <= it <= 6
-type Fade = Int where 1 <= it <= 300
+type FadeLength = Int where 1 <= it <= 300
+type BlockSize = Int where 1 <= it <= 300
 type Ppm = Int where 0 < it < 1_000_000
 
 // At a sample rate of 1,000, so that a millisecond is a frame.
-data Rig { glide_ppm: Ppm, largest_glide: Gap, crossfade: Fade }
+data Rig { glide_ppm: Ppm, largest_glide: Gap, crossfade: FadeLength }
 
 type Step = play(List<i32>) | move(tap: Size, samples: F64, deadline: Int)
 
@@ -48,7 +49,7 @@ fn any_show(seed: u32) -> List<Step> {
 
     frames = rng.below(if rng.chance(0.15) { 400 } else { 40 })
     peak = if rng.chance(0.5) { quiet_level } else { Int(i32.max_value()) }
-    steps.push(:play(List.filled_by(frames, _ => i32(rng.below(2 * peak + 1) - peak))))
+    steps.push(:play(any_sound(edit rng, frames, peak)))
   }
 
   steps
@@ -64,7 +65,11 @@ test "the line plays what the plain taps do" (rig: Rig, seed: u32) {
   }
 }
 
-test "the size of the blocks makes no difference, to the bit" (rig: Rig, seed: u32, size: Fade) {
+test "the size of the blocks makes no difference, to the bit" (
+  rig: Rig,
+  seed: u32,
+  size: BlockSize,
+) {
   var whole = rig.line(), cut = rig.line()
   for step in any_show(seed) {
     match step {

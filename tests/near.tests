@@ -1,31 +1,7 @@
 // Towers that are too near to see a full crossfade ahead, on the default settings at 48 kHz.
 import towerdelay { DelayLine, Motion, Settings, Tower }
-import ./helpers { delayed, hold, noise, play, play_in_blocks, silence }
-
-const loud = i32.max_value()
-
-// A line in the middle of loud music.
-fn busy_line(delays: [F64], settings: Settings = Settings {}) -> DelayLine {
-  var line = DelayLine(delays, settings)
-  hold(edit line, loud, 30_000)
-  line
-}
-
-// The frame of the mix that a crossfade begins in, counted from 1, and how many frames it lasts.
-data Timing { begins: Int, lasts: Int }
-
-// Plays the mix on a copy of the line, and times this tap's next crossfade.
-fn time_fade(take line: DelayLine, tap: Size, mix: [i32]) -> Timing? {
-  before = line.delay(tap)
-  var lasts = 0
-  for frame, sample in mix {
-    _ = play(edit line, [sample])
-    if line.delay(tap) == before { continue }
-    lasts += 1
-    if line.motion(tap) != :crossfading { return Timing { begins: frame + 2 - lasts, lasts } }
-  }
-
-  none
+import ./helpers {
+  Timing, busy_line, delayed, hold, loud, noise, play, play_in_blocks, silence, time_fade,
 }
 
 test "a near tower's crossfade is over before the band comes back" {
@@ -33,7 +9,7 @@ test "a near tower's crossfade is over before the band comes back" {
   var line = busy_line([F64(from)])
   line.move(0, F64(to))
   mix = silence(2592) + noise(4000)
-  expect time_fade(line, 0, mix) == Timing { begins: 2547, lasts: 480 }
+  expect time_fade(line, 0, mix) == Timing { waits: 2546, lasts: 480 }
   played = play_in_blocks(edit line, mix, each(1, 128, mix.size))[0]
   expect played[2546..2546 + 480] == silence(480)
   expect played[2546 + 480..] == delayed(mix, to)[2546 + 480..]
@@ -51,7 +27,7 @@ test "a near tower still needs a gap as long as a full crossfade and its jump" {
 test "a crossfade at its deadline keeps its full length" {
   var line = busy_line([480.0])
   line.move(0, 624.0, deadline: 1s)
-  expect time_fade(line, 0, List.filled(51_000, loud)) == Timing { begins: 48_001, lasts: 2400 }
+  expect time_fade(line, 0, List.filled(51_000, loud)) == Timing { waits: 48_000, lasts: 2400 }
 }
 
 test "quiet that's found just as the deadline comes doesn't shorten the crossfade" {
@@ -59,14 +35,14 @@ test "quiet that's found just as the deadline comes doesn't shorten the crossfad
   (deadline, lasts) = each((53_042us, 2400), (53_063us, 480))
   var line = busy_line([480.0])
   line.move(0, 624.0, deadline)
-  expect time_fade(line, 0, silence(5000)) == Timing { begins: 2547, lasts }
+  expect time_fade(line, 0, silence(5000)) == Timing { waits: 2546, lasts }
 }
 
 test "a gentle crossfade is shortened to the whole samples in its shorter delay" {
   var line = busy_line([6400.5], Settings { crossfade: 500ms })
   line.move(0, 6200.25)
   mix = silence(24_300) + noise(7000)
-  expect time_fade(line, 0, mix) == Timing { begins: 24_203, lasts: 6200 }
+  expect time_fade(line, 0, mix) == Timing { waits: 24_202, lasts: 6200 }
   expect play(edit line, mix)[0][24_202..24_202 + 6200] == silence(6200)
 }
 
@@ -74,8 +50,8 @@ test "each tap goes by its own delays" {
   var line = busy_line([2400.0, 2399.9])
   line.move(0, 2600.0)
   line.move(1, 2600.0)
-  expect time_fade(line, 0, silence(6000)) == Timing { begins: 2603, lasts: 2400 }
-  expect time_fade(line, 1, silence(6000)) == Timing { begins: 2604, lasts: 2399 }
+  expect time_fade(line, 0, silence(6000)) == Timing { waits: 2602, lasts: 2400 }
+  expect time_fade(line, 1, silence(6000)) == Timing { waits: 2603, lasts: 2399 }
 }
 
 test "one align gives crossfades of several lengths" {
@@ -84,7 +60,7 @@ test "one align gives crossfades of several lengths" {
   var line = DelayLine(List.filled(towers.size, 4800.0))
   line.align(towers, celsius: 0.0)
   for tap, lasts in [724, 1448, 2400] {
-    expect time_fade(line, tap, silence(2400)) == Timing { begins: 1, lasts }
+    expect time_fade(line, tap, silence(2400)) == Timing { waits: 0, lasts }
   }
 }
 
@@ -92,7 +68,7 @@ test "the nearest tap crossfades in one frame, unless it's already due" {
   (deadline, lasts) = each((30s, 1), (0s, 2400))
   var line = DelayLine([1.0])
   line.move(0, 200.0, deadline)
-  expect time_fade(line, 0, silence(2400)) == Timing { begins: 1, lasts }
+  expect time_fade(line, 0, silence(2400)) == Timing { waits: 0, lasts }
   hold(edit line, 0, lasts)
   expect line.motion(0) == :steady
 }

@@ -1,8 +1,6 @@
 // What `follow` does when a tower's delay is out of range.
 import towerdelay { DelayLine, Reading, Settings, Tower }
-import ./helpers { hold, read_out, targets }
-
-const loud = i32.max_value()
+import ./helpers { expect_wait, hold, loud, read_out, second, targets }
 
 // Follows a reading of dry, still air, which has to report this tap.
 fn expect_report(edit line: DelayLine, towers: [Tower], celsius: F64, tap: Size) {
@@ -124,24 +122,20 @@ test "a tap that's out of range keeps its wait and its deadline" {
   var towers = [Tower { meters: 200.0 }, Tower { meters: 400.0 }]
   var line = DelayLine.for_towers(towers, celsius: 30.0, Settings { memory: 1 })
   read_out(edit line, towers, [30.0])
-  hold(edit line, loud, 2 * 48_000)
+  hold(edit line, loud, 2 * second)
   expect [line.delay(0), line.delay(1)] == [27_506.0, 55_011.0]
 
   read_out(edit line, towers, [26.0])
   expect targets(line) == [27_689.0, 55_378.0]
-  hold(edit line, loud, 10 * 48_000)
+  hold(edit line, loud, 10 * second)
 
   towers[1].meters = 1000.0
   expect line.follow(towers, Reading { celsius: 22.0 }, deadline: 1s) fails :delay_out_of_range(1)
   expect targets(line) == [27_876.0, 55_378.0]
 
   // Tap 0 waits 1 s more, and tap 1 waits 20 s more.
-  for (tap, frames) in [(0, 48_000), (1, 19 * 48_000 - 1)] {
-    hold(edit line, loud, frames)
-    expect line.motion(tap) == :waiting
-    hold(edit line, loud, 1)
-    expect line.motion(tap) == :crossfading
-  }
+  expect_wait(edit line, second, only_tap: 0)
+  expect_wait(edit line, 19 * second - 1, only_tap: 1)
 }
 
 test "a tap that's out of range finishes its glide" {

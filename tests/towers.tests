@@ -1,14 +1,12 @@
 import towerdelay { DelayLine, Problem, Settings, Tower }
-import ./helpers { play, silence }
+import ./helpers { play, second, silence }
 
 const towers = [Tower { meters: 50.0 }, Tower { meters: 200.0, offset: 10ms }]
-
-fn is_near(samples: F64, expected: F64) -> Bool { (samples - expected).abs() < 0.01 }
 
 test "a tower's delay is the sound's travel time plus its offset" {
   // At 30 degrees, sound travels 349.02 meters in a second.
   line = DelayLine.for_towers(towers, celsius: 30.0)
-  expect is_near(line.delay(0), 6876.41) and is_near(line.delay(1), 27_505.63 + 480.0)
+  expect line.delay(0).is_near(6876.41, 0.005) and line.delay(1).is_near(27_505.63 + 480.0, 0.005)
 }
 
 test "a click leaves a tower just as the stage's click arrives" {
