@@ -7,7 +7,7 @@ test "the readings of a broken sensor aren't temperatures" {
   expect Celsius.of(each(85.0, -127.0, -273.15, F64.infinity(), 0.0 / 0.0)) is none
 }
 
-test "a reading is believed from -90 to 60 degrees, and no further" {
+test "a temperature is believed from -90 to 60 degrees, and no further" {
   expect Celsius.of(each(-90.0, 60.0)) is not none
   expect Celsius.of(each(-90.000_001, 60.000_001)) is none
 }

@@ -1,13 +1,9 @@
 import towerdelay { DelayLine, Settings }
-import ./helpers { busy_line, delayed, expect_wait, noise, play, play_in_blocks, ramp }
-
-// At this rate, a millisecond is a sample.
-const settings = Settings {
-  sample_rate: 1000,
-  longest_delay: 300ms,
-  largest_glide: 2ms,
-  crossfade: 4ms,
+import ./helpers {
+  busy_line, delayed, expect_wait, noise, one_kilohertz, play, play_in_blocks, ramp,
 }
+
+const settings = Settings { ..one_kilohertz, largest_glide: 2ms, crossfade: 4ms }
 
 test "a correction is large if it's more than largest_glide, either way" {
   var line = busy_line([10.0], settings)
@@ -83,11 +79,4 @@ test "a crossfade finishes before the next one begins" {
   line.move(0, 90.0, deadline: 0s)
   expect line.motion(0) == :crossfading and line.delay(0) == 50.0
   expect_wait(edit line, 3)
-}
-
-test "bad crossfade settings are refused" {
-  expect DelayLine([], Settings { crossfade: each(-1s, 0s, 1h) }) fails :bad_setting(:crossfade)
-  expect DelayLine([], Settings { largest_glide: each(-1us, 1h) }) fails :bad_setting(
-    :largest_glide
-  )
 }

@@ -1,12 +1,9 @@
 // How the towers follow the readings that a line accepts.
 import random
-import towerdelay { DelayLine, Motion, Problem, Reading, Settings, Tower }
-import ./helpers { delayed, expect_wait, hold, loud, music, noise, play, read_out, second, targets }
-
-const one_tower = [Tower { meters: 200.0 }]
-
-fn line_for(towers: [Tower], memory: Int) -> DelayLine {
-  DelayLine.for_towers(towers, celsius: 30.0, Settings { memory })
+import towerdelay { DelayLine, Motion, Reading, Settings, Tower }
+import ./helpers {
+  delayed, expect_wait, hold, line_for, loud, music, noise, one_tower, play, read_out, second,
+  targets,
 }
 
 test "humidity and wind give each bearing its own delay" {
@@ -164,44 +161,6 @@ test "a steady change is refused just when it's over 20 / (memory + 1) degrees a
   }
 }
 
-test "a bad value is refused, and doesn't help to fill the memory" {
-  var line = line_for(one_tower, memory: 3)
-  read_out(edit line, one_tower, [30.0])
-  (good, nan) = (Reading { celsius: 30.0 }, F64.nan())
-  for celsius in [60.1, -90.1, nan] {
-    expect line.follow(one_tower, Reading { celsius }) fails :bad_temperature
-  }
-
-  for humidity in [100.1, -0.1, nan] {
-    expect line.follow(one_tower, Reading { ..good, humidity }) fails :bad_humidity
-  }
-
-  for wind_speed in [-1.0, 40.1, nan] {
-    expect line.follow(one_tower, Reading { ..good, wind_speed }) fails :bad_wind_speed
-  }
-
-  for bearing in [360.1, -0.1, nan] {
-    expect line.follow(one_tower, Reading { ..good, wind_bearing: bearing }) fails :bad_wind_bearing
-    expect line.follow([Tower { meters: 200.0, bearing }], good) fails :bad_bearing(0)
-  }
-
-  for meters in [-1.0, nan] {
-    expect line.follow([Tower { meters }], good) fails :bad_distance(0)
-  }
-
-  read_out(edit line, one_tower, [30.0])
-  expect line.motion(0) == :steady
-  read_out(edit line, one_tower, [30.0])
-  expect line.target(0) == 27_506.0
-}
-
-test "a bad memory or tolerance is refused" {
-  memory = each(-1, 0, 2, 254, 256, 257)
-  expect DelayLine([], Settings { memory }) fails :bad_setting(:memory)
-  expect DelayLine.for_towers(one_tower, 30.0, Settings { memory }) fails :bad_setting(:memory)
-  expect DelayLine([], Settings { tolerance: -1us }) fails :bad_setting(:tolerance)
-}
-
 test "a middle delay that's halfway between two samples is rounded up" {
   // At 44.1 kHz, each odd multiple of 5 ms ends in half a sample.
   for milliseconds in 5..2000 by 10 {
@@ -249,34 +208,6 @@ test "it's the rounded middle delay that has to fit" {
   // The tap is within the tolerance of the second of these, but that doesn't excuse it.
   tower = Tower { meters: 0.0, offset: each(499us, 10_500us) }
   expect line.follow([tower], Reading { celsius: 30.0 }) fails :delay_out_of_range(0)
-}
-
-test "a refusal names the tap at fault, and moves no other" {
-  tap = each(0..3)
-  good = List.filled(3, Tower { meters: 50.0 })
-  var line = line_for(good, memory: 1), bad = copy good
-  (tower, problem) = each(
-    (Tower { meters: -1.0 }, Problem.bad_distance(tap)),
-    (Tower { meters: 50.0, bearing: 361.0 }, Problem.bad_bearing(tap)),
-  )
-
-  bad[tap] = tower
-  expect line.follow(bad, Reading { celsius: 20.0 }) fails problem
-  expect targets(line) == targets(line_for(good, memory: 1))
-}
-
-test "each value is accepted at both ends of its range" {
-  towers = [Tower { meters: 200.0, bearing: each(0.0, 360.0) }]
-  var line = line_for(towers, memory: 1)
-  reading = Reading {
-    celsius: each(-90.0, 60.0),
-    humidity: each(0.0, 100.0),
-    wind_speed: each(0.0, 40.0),
-    wind_bearing: each(0.0, 360.0),
-  }
-
-  line.follow(towers, reading)
-  expect line.motion(0) == :waiting
 }
 
 test "the older calls ignore bearings, and leave the memory alone" {

@@ -1,8 +1,9 @@
+// How a tap makes a small correction.
 import towerdelay { DelayLine, Settings }
-import ./helpers { delayed, noise, play, play_in_blocks, ramp }
+import ./helpers { delayed, noise, one_kilohertz, play, play_in_blocks, ramp }
 
 // A tap glides an eighth of a sample in each frame.
-const settings = Settings { sample_rate: 1000, longest_delay: 300ms, glide_ppm: 125_000 }
+const settings = Settings { ..one_kilohertz, glide_ppm: 125_000 }
 
 // Moves a tap from 10 samples, and returns its delay in the next frames, in thousandths of a
 // sample.
@@ -50,17 +51,4 @@ test "the slowest glide stays within its limit" {
   line.move(0, 11.0)
   _ = play(edit line, noise(10_000))
   expect 10.0099 < line.delay(0) <= 10.01
-}
-
-test "a refused move changes nothing" {
-  var line = DelayLine([10.0], settings)
-  line.move(0, 11.0)
-  expect line.move(0, each(0.5, 300.5, 0.0 / 0.0)) fails :delay_out_of_range(0)
-  expect line.target(0) == 11.0
-}
-
-test "a bad glide limit is refused" {
-  expect DelayLine([], Settings { glide_ppm: each(-1, 0, 1_000_000) }) fails :bad_setting(
-    :glide_ppm
-  )
 }

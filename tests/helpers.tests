@@ -8,6 +8,12 @@ pub const second = 48_000
 pub const loud = i32.max_value()
 pub const music = 1_000_000_000
 
+// At this rate, a millisecond is a sample.
+pub const one_kilohertz = Settings { sample_rate: 1000, longest_delay: 300ms }
+
+pub const one_tower = [Tower { meters: 200.0 }]
+pub const two_towers = [Tower { meters: 50.0 }, Tower { meters: 200.0, offset: 10ms }]
+
 // Plays one block, and returns what each tap played.
 pub fn play(edit line: DelayLine, mix: [i32]) -> List<List<i32>> {
   var out = List.filled(line.tap_count() * mix.size, i32(0))
@@ -50,6 +56,11 @@ pub fn hold(edit line: DelayLine, level: i32, frames: Size) {
     size = min(block.size, frames - start)
     line.process(block[..size], edit out[..line.tap_count() * size])
   }
+}
+
+// A line whose towers are placed for 30 °C.
+pub fn line_for(towers: [Tower], memory: Int) -> DelayLine {
+  DelayLine.for_towers(towers, celsius: 30.0, Settings { memory })
 }
 
 // A line in the middle of a song, which has played this sample for a second.

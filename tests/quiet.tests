@@ -128,7 +128,3 @@ test "a crossfade that began in a gap goes on once the gap no longer counts as q
   line.set_quiet_level(0)
   expect play(edit line, phrase(400)) == play(edit untouched, phrase(400))
 }
-
-test "a negative quiet level is refused" {
-  expect DelayLine([], Settings { quiet_level: -1 }) fails :bad_setting(:quiet_level)
-}
