@@ -147,3 +147,16 @@ test "a tap that's out of range finishes its glide" {
   hold(edit line, loud, 2001)
   expect line.motion(0) == :steady and line.delay(0) == 481.0
 }
+
+test "it's the rounded middle delay that has to fit" {
+  settings = Settings { sample_rate: 1000, longest_delay: 10ms, memory: 1 }
+  var line = DelayLine([5.0], settings)
+  for (offset, target) in [(500us, 1.0), (10_499us, 10.0)] {
+    read_out(edit line, [Tower { meters: 0.0, offset }], [30.0])
+    expect line.target(0) == target
+  }
+
+  // The tap is within the tolerance of the second of these, but that doesn't excuse it.
+  tower = Tower { meters: 0.0, offset: each(499us, 10_500us) }
+  expect line.follow([tower], Reading { celsius: 30.0 }) fails :delay_out_of_range(0)
+}
