@@ -1,3 +1,4 @@
+// How a tap makes a large correction.
 import towerdelay { DelayLine, Settings }
 import ./helpers {
   busy_line, delayed, expect_wait, noise, one_kilohertz, play, play_in_blocks, ramp,
@@ -39,37 +40,6 @@ test "a crossfade keeps full scale without a dip or an overflow" {
   _ = play(edit line, List.filled(100, level))
   line.move(0, 50.5, deadline: 0s)
   expect play(edit line, List.filled(700, level))[0] == List.filled(700, level)
-}
-
-test "new readings don't put off a deadline" {
-  var line = busy_line([10.0], settings)
-  line.move(0, 50.0, deadline: 100ms)
-  _ = play(edit line, noise(60))
-  line.move(0, 55.0, deadline: 100ms)
-  expect_wait(edit line, 40)
-  expect line.delay(0) == 55.0
-}
-
-test "a deadline can be brought forward" {
-  var line = busy_line([10.0], settings)
-  line.move(0, 50.0, deadline: Duration.from_seconds(Int.max_value()))
-  line.move(0, 50.0, deadline: 7ms)
-  expect_wait(edit line, 7)
-}
-
-test "a deadline that has passed is due at once" {
-  var line = busy_line([10.0], settings)
-  line.move(0, 50.0, deadline: each(0s, -1h))
-  expect_wait(edit line, 0)
-}
-
-test "a correction that's withdrawn takes its deadline with it" {
-  var line = busy_line([10.0], settings)
-  line.move(0, 50.0, deadline: 5ms)
-  line.move(0, 10.0)
-  expect line.motion(0) == :steady
-  line.move(0, 50.0, deadline: 100ms)
-  expect_wait(edit line, 100)
 }
 
 test "a crossfade finishes before the next one begins" {

@@ -43,6 +43,15 @@ pub fn any_sound(edit rng: Rng, frames: Size, peak: Int) -> List<i32> {
   List.filled_by(frames, _ => i32(rng.below(2 * peak + 1) - peak))
 }
 
+// On these settings, a murmur is just quiet enough, and a phrase is just too loud.
+pub const murmur_settings = Settings { ..one_kilohertz, crossfade: 10ms, quiet_level: 100 }
+
+// Samples of both signs, up to the quiet level.
+pub fn murmur(frames: Size) -> List<i32> { List.filled_by(frames, k => i32(k * 37 % 201 - 100)) }
+
+// Samples that rise from just over the quiet level, so that no two are alike.
+pub fn phrase(frames: Size) -> List<i32> { List.filled_by(frames, k => i32(101 + k)) }
+
 pub fn delayed(mix: [i32], samples: Size) -> List<i32> { copy (silence(samples) + mix)[..mix.size] }
 
 // A signal that rises by 1,000 in each frame, so that a tap's output shows where the tap is.

@@ -1,6 +1,6 @@
 // The delays, towers and weather that a call refuses, and which problem it reports.
 import towerdelay { DelayLine, Problem, Reading, Settings, Tower }
-import ./helpers { line_for, one_kilohertz, one_tower, read_out, second, targets, two_towers }
+import ./helpers { line_for, one_kilohertz, one_tower, read_out, targets, two_towers }
 
 test "a delay that would read unwritten or overwritten sound is refused" {
   bad = each(0.0, 0.99, -1.0, 300.01, 1e300, 0.0 / 0.0)

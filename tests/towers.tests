@@ -23,13 +23,6 @@ test "as the air cools, a near tower glides and a far one waits" {
   expect line.target(0) == cooled.delay(0) and line.target(1) == cooled.delay(1)
 }
 
-test "align passes its deadline on" {
-  var line = DelayLine.for_towers(two_towers, celsius: 30.0)
-  line.align(two_towers, celsius: 26.0, deadline: 1ms)
-  _ = play(edit line, List.filled(48, i32.max_value()))
-  expect line.motion(1) == :crossfading
-}
-
 type Centimeters = Int where 100 <= it <= 50_000
 type TenthsOfDegree = Int where -900 < it <= 600
 

@@ -1,4 +1,4 @@
-// Compares the line with the plain taps at real sample rates, on rings of many chunks.
+// Drawn shows at real sample rates, on rings of many chunks, beside the plain taps.
 import random { Rng }
 import towerdelay { Motion, Settings, Tower }
 import ./helpers { any_sound, loud }

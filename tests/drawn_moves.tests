@@ -1,3 +1,4 @@
+// Drawn shows of moves and quiet levels on a small ring, beside the plain taps or a second line.
 import random
 import towerdelay { DelayLine, Settings }
 import ./helpers { any_sound, play, play_in_blocks }

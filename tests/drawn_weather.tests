@@ -1,4 +1,4 @@
-// Drawn weather, with strays and failed sensors.
+// Drawn shows of weather, with strays and failed sensors.
 import random { Rng }
 import towerdelay { DelayLine, Reading, Settings, Tower }
 import ./helpers { noise, play, silence, targets }

@@ -1,6 +1,9 @@
-// Changing the quiet level during the show, on the default settings.
+// Changing the quiet level during the show.
 import towerdelay { DelayLine, Motion, Settings, Tower }
-import ./helpers { busy_line, expect_wait, hold, music, noise, play, read_out, second }
+import ./helpers {
+  busy_line, expect_wait, hold, murmur, murmur_settings, music, noise, phrase, play, play_in_blocks,
+  read_out, second,
+}
 
 const crowd = 38_000_000
 const usual_level = 21_474_836
@@ -102,4 +105,50 @@ test "a level that's over the music for one block lets a waiting tap make its wh
   expect line.motion(0) == :crossfading
   hold(edit line, music, 1)
   expect line.motion(0) == :steady and line.delay(0) == 24_480.0
+}
+
+test "a higher level counts the gap that's already on its way to the tower" {
+  var line = busy_line([200.0], murmur_settings)
+  line.move(0, 205.0)
+  _ = play(edit line, List.filled(18, i32(101)) + List.filled(189, i32(102)))
+  line.set_quiet_level(101)
+  expect line.motion(0) == :waiting
+  _ = play(edit line, [102])
+  expect line.motion(0) == :crossfading
+}
+
+test "a lower level passes over a gap that's already on its way to the tower" {
+  var line = busy_line([200.0], murmur_settings)
+  line.move(0, 205.0)
+  _ = play(edit line, List.filled(18, i32(100)) + phrase(189))
+  line.set_quiet_level(99)
+  _ = play(edit line, phrase(400))
+  expect line.motion(0) == :waiting
+}
+
+test "a new level judges a passage that begins long before the longest delay" {
+  (first_level, block_size) = (i32(each(0, 1000)), each(1, 256, 1000))
+  rig = Settings { ..murmur_settings, crossfade: 2s, quiet_level: first_level }
+  passage = 299 + 2000 + 3
+
+  // The passage is complete with the next frame, or else a loud sample is its first.
+  (quiet_frames, is_complete) = each((passage - 1, true), (passage - 2, false))
+  var line = DelayLine([1.0], rig)
+  _ = play(edit line, phrase(400) + murmur(quiet_frames))
+  line.move(0, 300.0)
+  line.set_quiet_level(100)
+
+  // The shortened crossfade takes one frame, and the loud sound after that ends the gap.
+  _ = play_in_blocks(edit line, murmur(1) + phrase(999), block_size)
+  expect line.delay(0) == if is_complete { 300.0 } else { 1.0 }
+}
+
+test "a crossfade that began in a gap goes on once the gap no longer counts as quiet" {
+  var line = busy_line([200.0], murmur_settings)
+  line.move(0, 205.0)
+  _ = play(edit line, murmur(210))
+  expect line.motion(0) == :crossfading
+  var untouched = copy line
+  line.set_quiet_level(0)
+  expect play(edit line, phrase(400)) == play(edit untouched, phrase(400))
 }

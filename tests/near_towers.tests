@@ -1,7 +1,7 @@
 // Towers that are too near to see a full crossfade ahead, on the default settings at 48 kHz.
 import towerdelay { DelayLine, Motion, Settings, Tower }
 import ./helpers {
-  Timing, busy_line, delayed, hold, loud, noise, play, play_in_blocks, silence, time_fade,
+  Timing, busy_line, delayed, hold, loud, murmur, noise, play, play_in_blocks, silence, time_fade,
 }
 
 test "a near tower's crossfade is over before the band comes back" {
