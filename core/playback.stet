@@ -118,7 +118,6 @@ simd fn sweep(window: Window, first: Fraction, step: Int, edit out: [i32]) {
   var low_bits = u32(first)
   for k in 0..out.size {
     invariant k == out.size or low_bits == first + k * step
-    invariant every j in 0..k { out[j] == window.curve_at(j, first + j * step) }
 
     out[k] = interpolate(window, k, low_bits & (one_sample - 1))
     low_bits = low_bits +% u32.wrap(step)

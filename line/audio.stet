@@ -12,6 +12,7 @@ fn DelayLine.play_block(edit self, mix: [i32], edit out: [i32]) {
 
   var start: Size = 0
   while start < mix.size {
+    // Each pass carries this on by a chunk, which is what the lemma below shows.
     invariant @has_played(old self, mix, out, start)
 
     end = min(start + chunk_frames, mix.size)

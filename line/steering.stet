@@ -12,6 +12,7 @@ fn DelayLine.steer_all(edit self, towers: [Tower], deadline: Duration) -> Size? 
 
   var first_misfit: Size? = none
   for tap, tower in towers {
+    // What this function claims already holds of the towers that are done.
     invariant @settings.names_first_misfit(first_misfit, towers[..tap], remembered)
     invariant @has_steered(old @taps, towers[..tap], deadline)
 

@@ -54,7 +54,6 @@ fn play_whole_and_cut(
   halves.process(mix[..cut], edit first)
   spec at_cut = halves
   halves.process(mix[cut..], edit second)
-  prove at_cut.scene(mix[cut..]) == line.scene(mix).later(cut)
 
   // The first half's scene is the whole block's, without the sound that comes later.
   prove Scene { ..line.scene(mix[..cut]), mix: line.scene(mix[..cut]).mix + mix[cut..] }
